@@ -54,6 +54,52 @@ pub fn moment_seen(source: Point, eye: Point, now: Int) -> Int {
   now - light_time(squared_distance(source, eye))
 }
 
+// No clock is ever seen to run backward by someone who moves no faster than light.
+pub proof fn never_runs_backward(clock: Point, from: Point, to: Point, before: Int, after: Int) {
+  require light_covers(from, to, after - before)
+  claim moment_seen(clock, to, after) >= moment_seen(clock, from, before)
+
+  detour_is_no_quicker(clock, from, to, before - moment_seen(clock, from, before), after - before)
+}
+
+// This is the triangle inequality, by way of Cauchy and Schwarz's.
+proof fn detour_is_no_quicker(a: Point, b: Point, c: Point, first: Int, second: Int) {
+  require light_covers(a, b, first), light_covers(b, c, second)
+  claim light_covers(a, c, first + second)
+
+  dot_is_bounded(
+    a.x - b.x,
+    a.y - b.y,
+    a.z - b.z,
+    b.x - c.x,
+    b.y - c.y,
+    b.z - c.z,
+    light_speed * first,
+    light_speed * second,
+  )
+}
+
+proof fn dot_is_bounded(x: Int, y: Int, z: Int, u: Int, v: Int, w: Int, m: Int, n: Int) {
+  require m >= 0, x * x + y * y + z * z <= m * m
+  require n >= 0, u * u + v * v + w * w <= n * n
+  claim x * u + y * v + z * w <= m * n
+
+  (first, second) = (x * x + y * y + z * z, u * u + v * v + w * w)
+  cross = square(x * v - y * u) + square(y * w - z * v) + square(z * u - x * w)
+  prove square(x * u + y * v + z * w) + cross == first * second
+  roots_multiply(x * u + y * v + z * w, first, second, m, n)
+}
+
+proof fn roots_multiply(dot: Int, first: Int, second: Int, m: Int, n: Int) {
+  require m >= 0, 0 <= first <= m * m
+  require n >= 0, 0 <= second <= n * n
+  require dot * dot <= first * second
+  claim dot <= m * n
+
+  prove first * second <= (m * m) * second
+  prove (m * m) * second <= (m * m) * (n * n)
+}
+
 pub const longest_reach = 200_000
 pub type Reach = Int where -longest_reach <= it <= longest_reach
 

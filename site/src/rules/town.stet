@@ -1,0 +1,61 @@
+// The town's plan: where its streets run, and where the visitor can walk.
+import ./spacetime { Point, million }
+import ./vector { Vector }
+
+// A rectangle of ground, in whole meters.
+pub data Plot { west: Int, east: Int, south: Int, north: Int }
+
+// The middle of each street that runs north, and of each that runs east.
+pub const avenues = [-44, 0, 44]
+pub const cross_streets = [0, 60, 108, 168]
+
+pub const bounds = Plot { west: -50, east: 50, south: -6, north: 174 }
+
+pub const house_blocks = [
+  Plot { west: -38, east: -6, south: 6, north: 54 },
+  Plot { west: 6, east: 38, south: 6, north: 54 },
+  Plot { west: -38, east: -6, south: 114, north: 162 },
+  Plot { west: 6, east: 38, south: 114, north: 162 },
+]
+
+pub const green = Plot { west: -38, east: -6, south: 66, north: 102 }
+pub const market = Plot { west: 6, east: 38, south: 66, north: 102 }
+pub const wheel_yard = Plot { west: -32, east: -16, south: 96, north: 100 }
+pub const fountain = Plot { west: 20, east: 24, south: 82, north: 86 }
+
+const obstacles = house_blocks[..] + [wheel_yard, fountain]
+
+// She keeps this many micrometers from any wall.
+const elbow_room = 1_500_000
+
+pub fn Plot.middle(self) -> Vector { Vector(F64(@west + @east) / 2.0, F64(@south + @north) / 2.0) }
+
+// Whether the plot holds a spot once it has grown by `margin` all round, in micrometers.
+fn Plot.holds(self, x: Int, y: Int, margin: Int) -> Bool {
+  @west * million - margin < x < @east * million + margin
+    and @south * million - margin < y < @north * million + margin
+}
+
+// Whether she can stand at a spot, which is given in micrometers.
+pub fn is_open(x: Int, y: Int) -> Bool {
+  bounds.holds(x, y, -elbow_room) and not obstacles.any(plot => plot.holds(x, y, elbow_room))
+}
+
+pub fn is_open_at(spot: Vector) -> Bool { is_open(micrometers(spot.x), micrometers(spot.y)) }
+
+fn micrometers(meters: F64) -> spacetime.Coordinate {
+  (meters * F64(million)).round().to_int_clamped(-500 * million, 500 * million)
+}
+
+pub fn point_at(spot: Vector) -> Point {
+  Point { x: micrometers(spot.x), y: micrometers(spot.y), z: micrometers(spot.z) }
+}
+
+pub fn in_meters(point: Point) -> Vector {
+  Vector(F64(point.x), F64(point.y), F64(point.z)) / F64(million)
+}
+
+expect is_open_at(Vector(0.0, 30.0))
+expect not is_open_at(Vector(5.0, 30.0))
+expect not is_open_at(Vector(0.0, 173.0))
+expect not is_open_at(fountain.middle())
