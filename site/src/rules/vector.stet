@@ -14,8 +14,13 @@ pub fn Vector.toward(bearing: F64) -> Vector { Vector(bearing.sin(), bearing.cos
 pub fn Vector.bearing(self) -> F64 { @x.atan2(@y) }
 pub fn Vector.dot(self, other: Vector) -> F64 { @x * other.x + @y * other.y + @z * other.z }
 pub fn Vector.length(self) -> F64 { @dot(self).sqrt() }
+pub fn Vector.unit(self) -> Vector { self / max(@length(), 1e-12) }
 pub fn Vector.on_ground(self) -> Vector { Vector(@x, @y) }
 pub fn Vector.turned_right(self) -> Vector { Vector(@y, -@x, @z) }
+
+pub fn Vector.cross(self, other: Vector) -> Vector {
+  Vector(@y * other.z - @z * other.y, @z * other.x - @x * other.z, @x * other.y - @y * other.x)
+}
 
 // The shorter way to turn from one bearing to another, in radians clockwise.
 pub fn turn_between(from: F64, to: F64) -> F64 { (to - from + pi).floor_mod(tau) - pi }

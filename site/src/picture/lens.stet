@@ -1,0 +1,125 @@
+// Takes points and outlines in the town to pixels on the screen.
+import math { pi, tau }
+import ../rules/eye { Eye }
+import ../rules/vector { Vector, up }
+
+// `focal` is in pixels, and `horizon` is how far down the screen the horizon lies. Whatever is out
+// of view is drawn on the rim, a circle that's well outside the screen.
+pub type Lens {
+  pub readonly eye: Eye,
+  pub readonly width: F64,
+  pub readonly height: F64,
+  pub readonly focal: F64,
+  pub readonly horizon: F64,
+  pub readonly rim: F64,
+  cone: Cone,
+}
+
+// The directions in town from which light can reach the screen. At speed it opens past a
+// hemisphere.
+data Cone { axis: Vector, cosine: F64, sine: F64 }
+
+// Where a point shows. `scale` is how many pixels a meter takes up there, and is 0 on the rim.
+pub data Dot { x: F64, y: F64, scale: F64 }
+
+pub fn Lens.new(eye: Eye, width: F64, height: F64) -> Lens {
+  focal = max(width * 0.5, height * 0.45)
+  horizon = height * 0.58
+  to_corner = (width / 2.0).hypot(horizon)
+  cone = cone_of(eye, to_corner.atan2(focal))
+  Lens { eye, width, height, focal, horizon, rim: 1.5 * to_corner, cone }
+}
+
+// Aberration takes a cone to another cone, so its two level edges are enough to find it.
+fn cone_of(eye: Eye, half_angle: F64) -> Cone {
+  left = eye.trace(Vector.toward(eye.forward.bearing() - half_angle)).offset.bearing()
+  right = eye.trace(Vector.toward(eye.forward.bearing() + half_angle)).offset.bearing()
+  half = (right - left).floor_mod(tau) / 2.0
+  Cone { axis: Vector.toward(left + half), cosine: half.cos(), sine: half.sin() }
+}
+
+// False only if no part of the ball can be on the screen.
+pub fn Lens.may_show(self, center: Vector, radius: F64) -> Bool {
+  offset = center - @eye.position
+  distance = offset.length()
+  if distance <= radius or (@cone.cosine < 0.0 and radius > distance * @cone.sine) { return true }
+  tangent = (distance * distance - radius * radius).sqrt()
+  offset.dot(@cone.axis) >= @cone.cosine * tangent - @cone.sine * radius
+}
+
+pub fn Lens.project(self, point: Vector) -> Dot {
+  seen = @eye.see(point).offset
+  across = seen.dot(@eye.forward.turned_right())
+  depth = seen.dot(@eye.forward)
+  off_axis = max((across * across + seen.z * seen.z).sqrt(), 1e-9)
+  is_inside = depth * @rim > off_axis * @focal
+  scale = if is_inside { @focal / depth } else { @rim / off_axis }
+  Dot {
+    x: @width / 2.0 + across * scale,
+    y: @horizon - seen.z * scale,
+    scale: if is_inside { scale } else { 0.0 },
+  }
+}
+
+// Where in town the light at a pixel comes from, and how it's shifted.
+pub fn Lens.trace(self, x: F64, y: F64) -> eye.Sighting {
+  @eye.trace(
+    @eye.forward * @focal + @eye.forward.turned_right() * (x - @width / 2.0) + up * (@horizon - y)
+  )
+}
+
+// A polygon's outline on the screen, with its edges cut into enough pieces to show how they bend.
+pub fn Lens.outline(self, corners: [Vector]) -> List<Dot> {
+  var dots = List<Dot>()
+  var from = corners.last() else return dots
+  var start = @project(from)
+  for to in corners {
+    end = @project(to)
+    @follow_edge(edit dots, from, to, start, end, 0)
+    (from, start) = (to, end)
+  }
+
+  dots
+}
+
+const deepest_cut = 10
+
+fn Lens.follow_edge(
+  self,
+  edit dots: List<Dot>,
+  from: Vector,
+  to: Vector,
+  start: Dot,
+  end: Dot,
+  depth: Int,
+) {
+  (dx, dy) = (end.x - start.x, end.y - start.y)
+  chord = (dx * dx + dy * dy).sqrt()
+  if depth == deepest_cut or (chord < 24.0 and start.scale > 0.0) { return dots.push(end) }
+
+  // Cutting at half the angle, and not half the length, suits an edge that passes close by.
+  (near, far) = ((from - @eye.position).length(), (to - @eye.position).length())
+  middle = from + (to - from) * (near / max(near + far, 1e-9))
+  dot = @project(middle)
+  bulge = ((dot.x - start.x) * dy - (dot.y - start.y) * dx).abs()
+  is_on_rim = start.scale == 0.0 and dot.scale == 0.0 and end.scale == 0.0
+  if bulge <= chord * (if is_on_rim { 0.08 * @rim } else { 0.4 }) and chord < @rim {
+    return dots.push(end)
+  }
+
+  @follow_edge(edit dots, from, middle, start, dot, depth + 1)
+  @follow_edge(edit dots, middle, to, dot, end, depth + 1)
+}
+
+// A face that's right behind her head wraps round the rim, so its outline runs the wrong way and
+// encloses all that isn't the face.
+pub fn Lens.is_inside_out(self, dots: [Dot]) -> Bool {
+  var last = dots.last() else return false
+  var clockwise_area = 0.0
+  for dot in dots {
+    clockwise_area += (last.x * dot.y - dot.x * last.y) / 2.0
+    last = dot
+  }
+
+  clockwise_area > pi * @rim * @rim / 20.0
+}

@@ -1,0 +1,58 @@
+import ../rules/eye { eye_at }
+import ../rules/spacetime { Reach }
+import ../rules/walker { Heading }
+
+fn lens_at(north: Reach, facing: Heading = 0) -> Lens {
+  Lens(eye_at(Vector {}, north: north, facing: facing), 1000.0, 500.0)
+}
+
+test "at rest, 45 degrees to the right is the screen's right edge" {
+  dot = lens_at(0).project(Vector(10.0, 10.0, 3.7))
+  expect dot.x.is_near(1000.0, 1e-6) and dot.y.is_near(190.0, 1e-6)
+}
+
+test "at 60% of light speed, things ahead are half the size and things behind are double" {
+  expect lens_at(12_000).project(Vector(0.0, 10.0, 1.7)).scale.is_near(25.0, 1e-6)
+  expect lens_at(12_000, facing: 180_000)
+    .project(Vector(0.0, -10.0, 1.7)).scale
+    .is_near(100.0, 1e-6)
+}
+
+test "a wall's edges are straight at rest, and bent at speed" {
+  wall = [Vector(-4.0, 8.0), Vector(4.0, 8.0), Vector(4.0, 8.0, 6.0), Vector(-4.0, 8.0, 6.0)]
+  expect lens_at(0).outline(wall).size == 4
+
+  // At 60% of light speed the top edge's corners show 123 pixels up, and its middle 128.
+  heights = lens_at(12_000).outline(wall).map(dot => 290.0 - dot.y)
+  expect heights.max()?.round() == 128.0 and heights.count(height => height.round() == 123.0) == 2
+}
+
+test "a wall right behind her is inside out, and one right ahead isn't" {
+  lens = lens_at(0)
+  behind = [Vector(4.0, -2.0), Vector(-4.0, -2.0), Vector(-4.0, -2.0, 6.0), Vector(4.0, -2.0, 6.0)]
+  expect lens.is_inside_out(lens.outline(behind))
+  ahead = behind.map(corner => Vector(-corner.x, 2.0, corner.z))
+  expect not lens.is_inside_out(lens.outline(ahead))
+}
+
+test "nothing that lands on the screen is culled" (
+  north: Reach,
+  facing: Heading,
+  x: i8,
+  y: i8,
+  z: u8,
+) {
+  lens = lens_at(north, facing: facing)
+  point = Vector(F64(x), F64(y), F64(z) / 8.0)
+  dot = lens.project(point)
+  if dot.scale > 0.0 and 0.0 < dot.x < 1000.0 and 0.0 < dot.y < 500.0 {
+    expect lens.may_show(point, 0.0)
+    expect lens.may_show(point + Vector(3.0, -4.0), 5.001)
+  }
+}
+
+test "what's behind her is culled at rest, and comes into view at speed" {
+  behind = Vector(10.0, -10.0, 1.7)
+  expect not lens_at(0).may_show(behind, 1.0)
+  expect lens_at(110_000).may_show(behind, 1.0)
+}
