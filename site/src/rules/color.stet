@@ -14,6 +14,10 @@ pub fn level(part: F64) -> u8 { u8((part * 255.0 + 0.5).to_int_clamped(0, 255)) 
 
 pub fn Color.css(self) -> Text { "rgb({level(@red)} {level(@green)} {level(@blue)})" }
 
+pub fn Color.css_with_alpha(self, alpha: F64) -> Text {
+  "rgb({level(@red)} {level(@green)} {level(@blue)} / {alpha})"
+}
+
 // The eye is taken to sample three wavelengths, from blue to red. Each is about 16% longer than the
 // last, and this is the logarithm of that ratio.
 const band_spacing = 0.15

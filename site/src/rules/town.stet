@@ -30,6 +30,10 @@ const elbow_room = 1_500_000
 
 pub fn Plot.middle(self) -> Vector { Vector(F64(@west + @east) / 2.0, F64(@south + @north) / 2.0) }
 
+pub fn Plot.contains(self, spot: Vector) -> Bool {
+  @holds(micrometers(spot.x), micrometers(spot.y), 0)
+}
+
 // Whether the plot holds a spot once it has grown by `margin` all round, in micrometers.
 fn Plot.holds(self, x: Int, y: Int, margin: Int) -> Bool {
   @west * million - margin < x < @east * million + margin

@@ -1,0 +1,126 @@
+// Paints single parts on the canvas, each in the color that she sees it.
+import browser
+import math { tau }
+import ../rules/color { Color }
+import ../rules/vector { Vector }
+import ./lens { Dot, Lens }
+import ./shapes { Part }
+import ./sky
+
+pub data Brush { pen: CanvasRenderingContext2D, lens: Lens }
+
+// A part whose radius is under this many pixels is left out.
+const smallest_part = 0.7
+
+pub fn Brush.paint(self, part: Part) {
+  if part.form is :face(corners, normal) and normal.dot(@lens.eye.position - corners[0]) <= 0.0 {
+    return
+  }
+
+  if not @lens.may_show(part.center, part.radius) { return }
+  seen = @lens.eye.see(part.center)
+  if part.radius * @lens.focal < smallest_part * seen.offset.length() { return }
+
+  distance = (part.center - @lens.eye.position).length()
+  paint = part.paint.mixed(sky.haze, 0.6 * distance / (distance + 220.0))
+  match part.form {
+    :face(corners, _) => @fill_polygon(corners, paint, part.beat)
+    :rod(from, to, width) => @fill_polygon(@ribbon(from, to, width), paint, part.beat)
+    :ball => @fill_ball(part, paint.shifted(seen.doppler * part.beat))
+    :halo => @fill_halo(part, part.paint.shifted(seen.doppler * part.beat))
+  }
+}
+
+// A rod is drawn as a strip that's turned to face her.
+fn Brush.ribbon(self, from: Vector, to: Vector, width: F64) -> List<Vector> {
+  side = (to - from).cross(@lens.eye.position - from).unit() * (width / 2.0)
+  [from - side, from + side, to + side, to - side]
+}
+
+fn Brush.fill_polygon(self, corners: [Vector], paint: Color, beat: F64) {
+  dots = @lens.outline(corners)
+  is_inside_out = @lens.is_inside_out(dots)
+  area = if is_inside_out { @whole_screen() } else { @area_of(dots) }
+  if area.left >= area.right or area.top >= area.bottom { return }
+
+  @pen.begin_path()
+  for dot in dots { @pen.line_to(dot.x, dot.y) }
+  if is_inside_out { @pen.rect(0, 0, @lens.width, @lens.height) }
+  @load(paint, beat, area)
+  @pen.fill(:evenodd)
+}
+
+// A ball keeps a round outline at any speed.
+fn Brush.fill_ball(self, part: Part, seen: Color) {
+  dot = @lens.project(part.center)
+  @pen.fill_style = seen.css()
+  @pen.begin_path()
+  @pen.arc(dot.x, dot.y, part.radius * dot.scale, 0, tau)
+  @pen.fill()
+}
+
+fn Brush.fill_halo(self, part: Part, seen: Color) {
+  dot = @lens.project(part.center)
+  radius = part.radius * dot.scale
+  glow = @pen.create_radial_gradient(dot.x, dot.y, 0, dot.x, dot.y, radius)
+  glow.add_color_stop(0, seen.css_with_alpha(0.6))
+  glow.add_color_stop(0.35, seen.css_with_alpha(0.2))
+  glow.add_color_stop(1, seen.css_with_alpha(0.0))
+  @pen.fill_style = glow
+  @pen.fill_rect(dot.x - radius, dot.y - radius, 2.0 * radius, 2.0 * radius)
+}
+
+// A rectangle of the screen.
+pub data Area { left: F64, top: F64, right: F64, bottom: F64 }
+
+pub fn Brush.whole_screen(self) -> Area {
+  Area { left: 0.0, top: 0.0, right: @lens.width, bottom: @lens.height }
+}
+
+fn Brush.area_of(self, dots: [Dot]) -> Area {
+  var left = @lens.width, top = @lens.height, right = 0.0, bottom = 0.0
+  for dot in dots {
+    (left, right) = (min(left, dot.x), max(right, dot.x))
+    (top, bottom) = (min(top, dot.y), max(bottom, dot.y))
+  }
+
+  Area {
+    left: max(left, 0.0),
+    top: max(top, 0.0),
+    right: min(right, @lens.width),
+    bottom: min(bottom, @lens.height),
+  }
+}
+
+// Loads the pen with a paint, for use within `area`. The shift differs from one side of a large
+// face to the other. It goes in rings when she looks along her path, and from side to side while
+// her head is turned.
+pub fn Brush.load(self, paint: Color, beat: F64, area: Area) {
+  (x, y) = (@lens.width / 2.0, @lens.horizon)
+  is_in_rings = @lens.eye.velocity.dot(@lens.eye.forward.turned_right()).abs() < 0.05
+  nearest = (x.clamp(area.left, area.right) - x).hypot(y.clamp(area.top, area.bottom) - y)
+  farthest = max(x - area.left, area.right - x).hypot(max(y - area.top, area.bottom - y))
+  (from, to) = if is_in_rings { (x + nearest, x + farthest) } else { (area.left, area.right) }
+
+  spread = (@lens.trace(from, y).doppler / @lens.trace(to, y).doppler).ln().abs()
+  if spread < 0.06 {
+    middle = @lens.trace((area.left + area.right) / 2.0, (area.top + area.bottom) / 2.0)
+    @pen.fill_style = paint.shifted(middle.doppler * beat).css()
+    return
+  }
+
+  gradient = if is_in_rings {
+    @pen.create_radial_gradient(x, y, nearest, x, y, farthest)
+  } else {
+    @pen.create_linear_gradient(from, 0, to, 0)
+  }
+
+  steps = (spread / 0.1).ceil().to_int_clamped(1, 24)
+  for step in 0..=steps {
+    share = F64(step) / F64(steps)
+    doppler = @lens.trace(from + (to - from) * share, y).doppler
+    gradient.add_color_stop(share, paint.shifted(doppler * beat).css())
+  }
+
+  @pen.fill_style = gradient
+}

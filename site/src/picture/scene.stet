@@ -1,0 +1,29 @@
+// Everything that there is to see, in the order that it has to be painted.
+import ./ground
+import ./houses
+import ./lens { Lens }
+import ./shapes { Prop }
+import ./sky
+
+// The part of the town that never changes, which is built once.
+pub type Scenery {
+  pub readonly stars: List<sky.Star>,
+  pub readonly ground: List<Prop>,
+  standing: List<Frozen<Prop>>,
+}
+
+pub fn Scenery.new() -> Scenery {
+  Scenery {
+    stars: sky.stars(),
+    ground: ground.all(),
+    standing: houses.all().map(prop => Frozen.of(prop)),
+  }
+}
+
+// The props in view, farthest first. Speed changes where things show but not what hides what, so
+// this is the same order as at rest.
+pub fn Scenery.in_view(self, lens: Lens) -> List<Frozen<Prop>> {
+  var props = @standing.filter(prop => lens.may_show(prop.center, prop.radius))
+  props.sort_by(prop => -(prop.center - lens.eye.position).on_ground().length())
+  props
+}

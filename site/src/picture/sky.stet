@@ -1,0 +1,53 @@
+// The evening sky, and what hangs in it.
+import math { tau }
+import random
+import ../rules/color { Color }
+import ../rules/vector { Vector, up }
+import ./lens { Lens }
+
+const zenith = Color(0x171c55)
+const midway = Color(0x5a4f9e)
+const dusk = Color(0xc9809c)
+const afterglow = Color(0xffb878)
+
+// Distant things fade toward this.
+pub const haze = Color(0xa878a4)
+
+fn color_toward(direction: Vector) -> Color {
+  low = dusk.mixed(afterglow, (0.55 - 0.45 * direction.x).clamp(0.0, 1.0))
+  if direction.z < 0.25 {
+    low.mixed(midway, direction.z / 0.25)
+  } else {
+    midway.mixed(zenith, min((direction.z - 0.25) / 0.45, 1.0))
+  }
+}
+
+// The sky changes smoothly, so a small picture of it is stretched over the screen.
+pub const columns = 64
+pub const rows = 40
+
+pub fn pixels(lens: Lens) -> List<u8> {
+  var bytes = List<u8>()
+  for row in 0..rows {
+    y = (F64(row) + 0.5) / F64(rows) * lens.horizon
+    for column in 0..columns {
+      light = lens.trace((F64(column) + 0.5) / F64(columns) * lens.width, y)
+      seen = color_toward(light.offset.unit()).shifted(light.doppler)
+      for part in [seen.red, seen.green, seen.blue, 1.0] { bytes.push(color.level(part)) }
+    }
+  }
+
+  bytes
+}
+
+// `size` is in pixels, since a star is a point at any speed.
+pub data Star { position: Vector, size: F64 }
+
+pub fn stars() -> List<Star> {
+  var rng = random.new(1887)
+  List.filled_by(260, _ => {
+    height = 0.2 + 0.8 * rng.float()
+    direction = Vector.toward(tau * rng.float()) * (1.0 - height * height).sqrt() + up * height
+    Star { position: direction * 1e6, size: 0.7 + 1.7 * rng.float() * height.sqrt() }
+  })
+}
