@@ -1,23 +1,39 @@
 // A stroll through a town where light is barely faster than a race walker.
-import browser
-import ./picture/lens { Lens }
-import ./picture/painter
-import ./picture/scene { Scenery }
-import ./rules/eye { Eye, Pose }
-import ./rules/walker { Walker }
+import widgets/shortcuts { Command }
+import widgets/tooltips
+import ./input
+import ./stroll
+import ./views/dashboard { Dashboard }
+import ./views/street { Street }
 
-fn show_town(canvas: HTMLCanvasElement) {
-  painter.paint(canvas, Lens(Eye(Pose.of(Walker())), 1280.0, 800.0), Scenery())
+type Shortcut = stop | look_back
+
+const commands = [
+  Command { id: Shortcut.stop, label: "Stop", keys: "space" },
+  Command { id: Shortcut.look_back, label: "Look back, or ahead again", keys: "b" },
+]
+
+fn run(shortcut: Shortcut) {
+  match shortcut {
+    :stop => stroll.set_pace(0)
+    :look_back => stroll.turn_head()
+  }
 }
 
 view Page() {
-  <main>
-    <canvas
-      width="1280"
-      height="800"
-      role="img"
-      aria-label="The town"
-      on.mount={show_town(element)}
-    ></canvas>
+  var listener = shortcuts.Listener()
+
+  <main
+    class="dark"
+    on.keydown={
+      input.press_key(event)
+      if @listener.press(event, commands) is some(shortcut) and not event.repeat { run(shortcut) }
+    }
+    on.keyup={input.release_key(event)}
+  >
+    <Street/>
+    <header><h1>"Walking Near Light Speed"</h1></header>
+    <Dashboard/>
+    <tooltips.Tooltips/>
   </main>
 }

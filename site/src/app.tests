@@ -1,11 +1,98 @@
-import test_tabs { css, open_tab }
+import test_tabs { css, wait }
+import ./helpers { hold, open_town, seconds_on, text_of, three_fifths }
 
 with test_tabs
 
+const picture = css("#street")
+
 test "the first view has dark sky above and the road below" {
-  tab = open_tab("/")
-  sky = tab.color_at(css("canvas"), 640.0, 5.0)
+  tab = open_town()
+  sky = tab.color_at(picture, 500.0, 5.0)
   expect sky.b > 2 * sky.r and sky.b < 120
-  road = tab.color_at(css("canvas"), 630.0, 790.0)
+  road = tab.color_at(picture, 490.0, 590.0)
   expect 70 < road.r < 95 and 100 < road.b < 120
+}
+
+test "while she stands, her watch keeps town time" {
+  tab = open_town()
+  before = seconds_on(text_of(tab, "#watch"))
+  wait(3s)
+  expect seconds_on(text_of(tab, "#watch")).is_near(before + 3.0, 0.11)
+  expect text_of(tab, "#watch") == text_of(tab, "#town-time")
+  expect text_of(tab, "#speed, #lag, #gamma") == "0.0 s behind | 0.0% | 1.00× your watch"
+}
+
+test "at 60% of light speed, four seconds on her watch are five in town" {
+  tab = open_town()
+  tab.type("Pace", three_fifths)
+  wait(2s)
+  expect text_of(tab, "#speed, #gamma") == "60.0% | 1.25× your watch"
+  (watch, town) = (seconds_on(text_of(tab, "#watch")), seconds_on(text_of(tab, "#town-time")))
+  wait(4s)
+  expect seconds_on(text_of(tab, "#watch")).is_near(watch + 4.0, 0.11)
+  expect seconds_on(text_of(tab, "#town-time")).is_near(town + 5.0, 0.11)
+
+  // She lost a tenth of a second in getting up to speed, and a quarter of each second since.
+  expect text_of(tab, "#lag") == "1.3 s behind"
+}
+
+test "the up arrow speeds her up, she keeps that speed, and Space stops her" {
+  tab = open_town()
+  hold(tab, "up", 1s)
+  wait(1s)
+  expect text_of(tab, "#speed") == "53.7%"  // This is tanh(0.6).
+  hold(tab, "s", 200ms)
+  expect text_of(tab, "#speed") == "29.1%"
+  tab.press("space")
+  wait(1s)
+  expect text_of(tab, "#speed") == "0.0%"
+}
+
+test "Space stops her even after a button has been clicked, and doesn't press that button" {
+  tab = open_town()
+  tab.type("Pace", three_fifths)
+  tab.click("Look back")
+  wait(1s)
+  tab.press("space")
+  wait(1s)
+  expect text_of(tab, "#speed") == "0.0%"
+  expect tab.attribute("Look back", "aria-pressed") == "true"
+}
+
+test "the road turns blue ahead of her and red behind" {
+  tab = open_town()
+  tab.type("Pace", "12000")
+  wait(3s)
+  ahead = tab.color_at(picture, 500.0, 380.0)
+  expect ahead.b > 150 and ahead.b > ahead.r + 50
+  tab.press("b")
+  wait(1s)
+  behind = tab.color_at(picture, 500.0, 450.0)
+  expect behind.r < 90 and behind.r > behind.b + 20
+}
+
+test "keys and drags both turn her, and a drag that's interrupted turns her no further" {
+  tab = open_town()
+  sky = tab.color_at(picture, 500.0, 150.0)
+  hold(tab, "right", 1s)
+  wall = tab.color_at(picture, 500.0, 150.0)
+  expect wall != sky
+
+  // Six tenths of the view's width is the 90 degrees that the key turned her.
+  tab.finger_down(picture, 800.0, 300.0)
+  tab.finger_move(picture, 200.0, 300.0)
+  tab.cancel_touch()
+  tab.point_at(picture, 900.0, 300.0)
+  wait(1s)
+  expect tab.color_at(picture, 500.0, 150.0) == sky
+}
+
+test "a hidden tab doesn't carry her off" {
+  tab = open_town()
+  before = seconds_on(text_of(tab, "#watch"))
+  tab.hide()
+  wait(1m)
+  tab.show()
+  wait(400ms)
+  expect seconds_on(text_of(tab, "#watch")) < before + 1.0
 }

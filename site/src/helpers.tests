@@ -1,0 +1,30 @@
+// Steps that the page's tests share.
+import test_tabs { BrowserTab, css, open_blank_tab, wait }
+
+// A hair over 60% of light speed, where the Lorentz factor is 1.25 and the Doppler factor is 2.
+pub const three_fifths = "6935"
+
+// Opens the page with few frames a second, since each is painted in software.
+pub fn open_town(width: Int = 1000, height: Int = 600) -> BrowserTab {
+  tab = open_blank_tab()
+  tab.resize(width, height)
+  tab.set_frame_rate(5)
+  tab.visit("/")
+  wait(400ms)
+  tab
+}
+
+pub fn text_of(tab: BrowserTab, selector: Str) -> Text { tab.texts(css(selector)).join(" | ") }
+
+pub fn hold(tab: BrowserTab, key: Str, time: Duration) {
+  tab.key_down(key)
+  wait(time)
+  tab.key_up(key)
+}
+
+// The seconds past six o'clock that a reading such as "5:59:41.5" stands for.
+pub fn seconds_on(reading: Str) -> F64 {
+  parts =
+    reading.split(':').list().map(part => part.to_float() else panic("{reading} isn't a time"))
+  (parts[0] - 6.0) * 3600.0 + parts[1] * 60.0 + parts[2]
+}

@@ -1,0 +1,35 @@
+.dashboard {
+  position: absolute;
+  bottom: var(--edge);
+  left: 50%;
+  translate: -50%;
+  display: grid;
+  grid-template-columns: 8.5rem 1fr 8.5rem;
+  align-items: center;
+  gap: 0.25rem 1.25rem;
+  width: min(46rem, 100% - 2 * var(--edge));
+  padding: 0.7rem 1.1rem;
+  font-variant-numeric: tabular-nums;
+  white-space: nowrap;
+  user-select: none;
+}
+
+.time { display: grid; line-height: 1.3 }
+.time b { font-size: 1.45rem; font-weight: 600 }
+.time small { color: var(--dim) }
+.watch b { color: var(--watch) }
+.town { text-align: right }
+.town b { color: var(--town) }
+
+.speed { display: grid; grid-template-columns: 1fr auto 1fr; align-items: center; gap: 0.35rem }
+.speed p { display: grid; margin: 0; text-align: center; line-height: 1.1 }
+.speed b { font-size: 1.9rem; font-weight: 650 }
+.speed button { justify-self: start }
+.speed p + button { justify-self: end }
+.speed input { grid-column: 1 / -1; width: 100%; margin: 0; touch-action: none }
+
+@media (max-width: 700px) {
+  .dashboard { grid-template-columns: 1fr 1fr; padding: 0.6rem 0.8rem }
+  .speed { grid-column: 1 / -1; grid-row: 2 }
+  .time b { font-size: 1.15rem }
+}

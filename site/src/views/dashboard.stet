@@ -1,0 +1,52 @@
+// Her watch, her speed and the town's time, along the bottom of the window.
+import icons { Icon }
+import ../rules/dial { Dial, in_seconds }
+import ../rules/walker { top_pace }
+import ../stroll
+
+pub view Dashboard() {
+  live visitor = stroll.outing.walker
+
+  <section class="dashboard glass" aria-label="Dashboard">
+    <div class="time watch">
+      <span class="caption">"Your watch"</span>
+      <b id="watch">{Dial(@visitor.watch).to_the_tenth()}</b>
+      <small id="lag">"{in_seconds(@visitor.town_time - @visitor.watch)} behind"</small>
+    </div>
+    <Speed/>
+    <div class="time town">
+      <span class="caption">"Town time, here"</span>
+      <b id="town-time">{Dial(@visitor.town_time).to_the_tenth()}</b>
+      <small id="gamma">"{stroll.lens.eye.gamma.to_fixed(2)}× your watch"</small>
+    </div>
+  </section>
+}
+
+view Speed() {
+  live thousandths = stroll.outing.walker.stride.thousandths_of_light()
+  live speed = "{@thousandths / 10}.{@thousandths % 10}%"
+
+  <div class="speed">
+    <button class="small" data-tip="Space" on.click={stroll.set_pace(0)}>
+      <Icon name={icons.hand}/>"Stop"
+    </button>
+    <p><b id="speed">{@speed}</b><span class="caption">"of light speed"</span></p>
+    <button
+      class="small"
+      data-tip="B"
+      aria-pressed={stroll.outing.is_looking_back}
+      on.click={stroll.turn_head()}
+    >
+      <Icon name={icons.undo_2}/>"Look back"
+    </button>
+    <input
+      type="range"
+      aria-label="Pace"
+      aria-valuetext="{@speed} of light speed"
+      min="0"
+      max={top_pace}
+      value={stroll.outing.pace}
+      on.input={stroll.set_pace(value)}
+    />
+  </div>
+}
