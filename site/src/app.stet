@@ -3,6 +3,7 @@ import widgets/shortcuts { Command }
 import widgets/tooltips
 import ./input
 import ./stroll
+import ./views/clock_tags { ClockTags }
 import ./views/dashboard { Dashboard }
 import ./views/street { Street }
 
@@ -32,6 +33,7 @@ view Page() {
     on.keyup={input.release_key(event)}
   >
     <Street/>
+    <ClockTags/>
     <header><h1>"Walking Near Light Speed"</h1></header>
     <Dashboard/>
     <tooltips.Tooltips/>

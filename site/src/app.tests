@@ -96,3 +96,18 @@ test "a hidden tab doesn't carry her off" {
   wait(400ms)
   expect seconds_on(text_of(tab, "#watch")) < before + 1.0
 }
+
+test "the tower's tag is 22.8 seconds behind town time, and races once she walks toward it" {
+  tab = open_town()
+  tag = "[data-clock='Gate Tower']"
+  behind = seconds_on(text_of(tab, "#town-time")) - seconds_on(text_of(tab, "{tag} b"))
+  expect behind.is_near(22.84, 0.1)
+  expect text_of(tab, "{tag} small") == "light 22.8 s old"
+
+  tab.type("Pace", three_fifths)
+  wait(2s)
+  expect text_of(tab, "{tag} small") == "ticking at 1.99×"
+  before = seconds_on(text_of(tab, "{tag} b"))
+  wait(2s)
+  expect seconds_on(text_of(tab, "{tag} b")).is_near(before + 3.97, 0.11)
+}

@@ -1,6 +1,6 @@
 // The state of the stroll, which each frame moves on.
 import ./input
-import ./picture/lens { Lens }
+import ./rules/lens { Lens }
 import ./rules/outing { Outing }
 import ./rules/spacetime { tick }
 import ./rules/walker { Pace }

@@ -3,7 +3,7 @@ import browser
 import math { tau }
 import ../rules/color { Color }
 import ../rules/vector { Vector }
-import ./lens { Dot, Lens }
+import ../rules/lens { Dot, Lens }
 import ./shapes { Part }
 import ./sky
 

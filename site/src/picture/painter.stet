@@ -3,7 +3,7 @@ import browser
 import ../rules/color { Color }
 import ./brush { Area, Brush }
 import ./ground
-import ./lens { Lens }
+import ../rules/lens { Lens }
 import ./scene { Scenery }
 import ./shapes { Prop }
 import ./sky

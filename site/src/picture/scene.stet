@@ -1,7 +1,9 @@
 // Everything that there is to see, in the order that it has to be painted.
+import ../rules/eye { Eye }
+import ./clock_faces
 import ./ground
 import ./houses
-import ./lens { Lens }
+import ../rules/lens { Lens }
 import ./shapes { Prop }
 import ./sky
 
@@ -23,7 +25,11 @@ pub fn Scenery.new() -> Scenery {
 // The props in view, farthest first. Speed changes where things show but not what hides what, so
 // this is the same order as at rest.
 pub fn Scenery.in_view(self, lens: Lens) -> List<Frozen<Prop>> {
-  var props = @standing.filter(prop => lens.may_show(prop.center, prop.radius))
+  var props = @standing + changing(lens.eye).map(prop => Frozen.of(prop))
+  props.retain(prop => lens.may_show(prop.center, prop.radius))
   props.sort_by(prop => -(prop.center - lens.eye.position).on_ground().length())
   props
 }
+
+// What has to be built afresh for each frame, as it was when its light left it.
+fn changing(eye: Eye) -> List<Prop> { clock_faces.all(eye) }

@@ -87,6 +87,17 @@ pub fn Wall.circle(self, x: F64, z: F64, radius: F64, sides: Size = 24) -> List<
   })
 }
 
+// The sides of a square tower, each `half` from its axis.
+pub fn walls_around(axis: Vector, half: F64) -> List<Wall> {
+  compass.map(outward => Wall.facing(axis + outward * half, outward))
+}
+
+// A pointed roof on a square whose middle is `base`.
+pub fn spire(base: Vector, half: F64, height: F64, paint: Color) -> List<Part> {
+  walls_around(base, half)
+    .map(wall => lit_face([wall.at(-half, 0.0), wall.at(half, 0.0), base + up * height], paint))
+}
+
 pub const north = Vector(0.0, 1.0)
 pub const east = Vector(1.0, 0.0)
 pub const south = Vector(0.0, -1.0)

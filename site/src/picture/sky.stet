@@ -3,7 +3,7 @@ import math { tau }
 import random
 import ../rules/color { Color }
 import ../rules/vector { Vector, up }
-import ./lens { Lens }
+import ../rules/lens { Lens }
 
 const zenith = Color(0x171c55)
 const midway = Color(0x5a4f9e)

@@ -22,6 +22,9 @@ pub fn Color.css_with_alpha(self, alpha: F64) -> Text {
 // last, and this is the logarithm of that ratio.
 const band_spacing = 0.15
 
+// Even the darkest things ahead are washed with this much light, for each unit of shift.
+const glare = Color { red: 0.03, green: 0.055, blue: 0.09 }
+
 // The color of a painted surface whose light arrives `doppler` times faster than it left. The eye's
 // three bands then pick up parts of the spectrum that lay further toward the infrared.
 pub fn Color.shifted(self, doppler: F64) -> Color {
@@ -32,7 +35,7 @@ pub fn Color.shifted(self, doppler: F64) -> Color {
     red: @reflectance(bands + 2.0) * light.red,
     green: @reflectance(bands + 1.0) * light.green,
     blue: @reflectance(bands) * light.blue,
-  }
+  } + glare * max(shift, 0.0)
 }
 
 // How much the paint reflects in a band, where 0 is blue, 1 is green and 2 is red. A color says

@@ -20,6 +20,10 @@ pub const house_blocks = [
 
 pub const green = Plot { west: -38, east: -6, south: 66, north: 102 }
 pub const market = Plot { west: 6, east: 38, south: 66, north: 102 }
+
+// The Gate Tower bridges the High Street, and its piers stand where she can't walk anyway.
+pub const gate = Plot { west: -6, east: 6, south: 114, north: 122 }
+
 pub const wheel_yard = Plot { west: -32, east: -16, south: 96, north: 100 }
 pub const fountain = Plot { west: 20, east: 24, south: 82, north: 86 }
 
@@ -47,6 +51,28 @@ pub fn is_open(x: Int, y: Int) -> Bool {
 
 pub fn is_open_at(spot: Vector) -> Bool { is_open(micrometers(spot.x), micrometers(spot.y)) }
 
+// Whether a straight line over the ground comes within `margin` meters of the plot.
+fn Plot.is_crossed(self, from: Vector, to: Vector, margin: F64) -> Bool {
+  across = span(from.x, to.x, F64(@west) - margin, F64(@east) + margin)
+  along = span(from.y, to.y, F64(@south) - margin, F64(@north) + margin)
+  max(max(across.0, along.0), 0.0) < min(min(across.1, along.1), 1.0)
+}
+
+// The shares of the way from `from` to `to` at which a line enters and leaves a range.
+fn span(from: F64, to: F64, low: F64, high: F64) -> (F64, F64) {
+  if from == to {
+    return if low < from < high { (0.0, 1.0) } else { (1.0, 0.0) }
+  }
+
+  (first, second) = ((low - from) / (to - from), (high - from) / (to - from))
+  (min(first, second), max(first, second))
+}
+
+// Whether no house stands between two spots.
+pub fn is_in_plain_view(from: Vector, to: Vector) -> Bool {
+  not house_blocks.any(block => block.is_crossed(from, to, -0.1))
+}
+
 fn micrometers(meters: F64) -> spacetime.Coordinate {
   (meters * F64(million)).round().to_int_clamped(-500 * million, 500 * million)
 }
@@ -63,3 +89,7 @@ expect is_open_at(Vector(0.0, 30.0))
 expect not is_open_at(Vector(5.0, 30.0))
 expect not is_open_at(Vector(0.0, 173.0))
 expect not is_open_at(fountain.middle())
+expect is_in_plain_view(Vector(0.0, 0.0), Vector(0.0, 168.0))
+expect is_in_plain_view(Vector(0.0, 50.0), Vector(20.0, 80.0))
+expect not is_in_plain_view(Vector(0.0, 30.0), Vector(20.0, 80.0))
+expect not is_in_plain_view(Vector(0.0, 30.0), Vector(44.0, 30.0))

@@ -1,6 +1,6 @@
-import ../rules/eye { eye_at }
-import ../rules/spacetime { Reach }
-import ../rules/walker { Heading }
+import ./eye { eye_at }
+import ./spacetime { Reach }
+import ./walker { Heading }
 
 fn lens_at(north: Reach, facing: Heading = 0) -> Lens {
   Lens(eye_at(Vector {}, north: north, facing: facing), 1000.0, 500.0)

@@ -1,7 +1,7 @@
 // Takes points and outlines in the town to pixels on the screen.
 import math { pi, tau }
-import ../rules/eye { Eye }
-import ../rules/vector { Vector, up }
+import ./eye { Eye }
+import ./vector { Vector, up }
 
 // `focal` is in pixels, and `horizon` is how far down the screen the horizon lies. Whatever is out
 // of view is drawn on the rim, a circle that's well outside the screen.
@@ -59,6 +59,11 @@ pub fn Lens.project(self, point: Vector) -> Dot {
     y: @horizon - seen.z * scale,
     scale: if is_inside { scale } else { 0.0 },
   }
+}
+
+pub fn Lens.shows(self, point: Vector) -> Bool {
+  dot = @project(point)
+  0.0 <= dot.x <= @width and 0.0 <= dot.y <= @height
 }
 
 // Where in town the light at a pixel comes from, and how it's shifted.

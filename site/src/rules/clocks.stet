@@ -1,0 +1,77 @@
+// The town's clocks. They all keep town time, and seem to disagree only because light is slow.
+import ./eye { Pose }
+import ./lens { Lens }
+import ./spacetime { Point, light_covers, moment_seen }
+import ./town
+import ./vector { Vector }
+
+// A clock has a face on each of its four sides. They're `depth` from its `center`.
+pub data Clock { name: Text, center: Vector, depth: F64, radius: F64 }
+
+pub const tower = Clock {
+  name: "Gate Tower",
+  center: Vector(0.0, 118.0, 17.5),
+  depth: 4.0,
+  radius: 3.4,
+}
+
+pub const on_posts = [
+  on_post("High Street", 5.0, 44.0),
+  on_post("The Green", -7.0, 68.0),
+  on_post("North End", -5.0, 152.0),
+  on_post("South End", -5.0, 8.0),
+  on_post("The Quay", 49.2, 60.0),
+  on_post("West Lane", -49.0, 108.0),
+]
+
+fn on_post(name: Str, x: F64, y: F64) -> Clock {
+  Clock { name, center: Vector(x, y, 4.4), depth: 0.85, radius: 0.74 }
+}
+
+// The middle of the face that looks `outward`.
+pub fn Clock.hub(self, outward: Vector) -> Vector { @center + outward * @depth }
+
+// The town time that the face at `hub` shows her. The hands and the tags both go by this.
+pub fn time_shown(hub: Point, pose: Pose) -> Int {
+  // Its light has had time to reach her, and that of any later moment hasn't.
+  claim light_covers(hub, pose.point, pose.town_time - result)
+  claim not light_covers(hub, pose.point, pose.town_time - (result + 1))
+
+  moment_seen(hub, pose.point, pose.town_time)
+}
+
+// `age` is how long the light has been on its way, and `rate` is how many seconds the clock is seen
+// to gain in one of hers.
+pub data Reading { clock: Clock, hub: Vector, time: Int, age: Int, rate: F64 }
+
+// The clocks that are on the screen with no house in the way: the tower's, and then the nearest.
+pub fn in_sight(lens: Lens) -> List<Reading> {
+  eye = lens.eye
+  var readings = List<Reading>()
+  for clock in [tower][..] + on_posts.sorted_by(post => (post.center - eye.position).length()) {
+    hub = clock.hub(side_toward(eye.position - clock.center))
+    is_facing_her = (eye.position - hub).dot(hub - clock.center) > 0.0
+    if not (is_facing_her and lens.shows(hub) and town.is_in_plain_view(eye.position, hub)) {
+      continue
+    }
+
+    time = time_shown(town.point_at(hub), eye.pose)
+    readings.push(Reading {
+      clock,
+      hub,
+      time,
+      age: eye.pose.town_time - time,
+      rate: eye.see(hub).doppler,
+    })
+  }
+
+  readings
+}
+
+fn side_toward(offset: Vector) -> Vector {
+  if offset.x.abs() > offset.y.abs() {
+    Vector(offset.x.sign(), 0.0)
+  } else {
+    Vector(0.0, offset.y.sign())
+  }
+}

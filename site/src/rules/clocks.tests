@@ -1,0 +1,38 @@
+import ./eye { Eye, eye_at }
+import ./walker { Controls, Move, Walker, three_fifths, walk }
+
+fn readings(eye: Eye) -> List<Reading> { in_sight(Lens(eye, 1000.0, 600.0)) }
+
+test "from the start she sees the tower and two nearer clocks, each by its own old light" {
+  seen = readings(Eye(Pose.of(Walker())))
+  expect seen.map(reading => reading.clock.name)[..3] == ["Gate Tower", "High Street", "The Green"]
+
+  // The tower's face is 90 meters north and 15.8 up, which is 91.376 away.
+  expect seen[0].time / 1000 == -22_844
+  expect seen[1].time / 1000 == -4_993
+}
+
+test "a clock that's behind a house, or behind her, isn't in sight" {
+  names = readings(eye_at(Vector(44.0, 20.0), north: 0)).map(reading => reading.clock.name)
+  expect names == ["The Quay"]
+}
+
+test "the rate on a clock's tag is the rate at which its hands are seen to move" {
+  var visitor = Walker()
+  walk(edit visitor, 2, Controls { pace: three_fifths })
+  before = readings(Eye(Pose.of(visitor)))[0]
+  walk(edit visitor, 1, Controls { pace: three_fifths })
+  after = readings(Eye(Pose.of(visitor)))[0]
+  expect before.rate.is_near(1.99, 0.005)
+  expect (F64(after.time - before.time) / 1e6).is_near(before.rate, 0.001)
+}
+
+test "however she walks, the tower's clock never runs backward" (moves: List<Move>) {
+  hub = town.point_at(tower.center)
+  var visitor = Walker()
+  for move in moves {
+    before = time_shown(hub, Pose.of(visitor))
+    for _ in 0..move.ticks { visitor.step(move.controls) }
+    expect time_shown(hub, Pose.of(visitor)) >= before
+  }
+}
