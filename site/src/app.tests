@@ -68,7 +68,7 @@ test "the road turns blue ahead of her and red behind" {
   tab.press("b")
   wait(1s)
   behind = tab.color_at(picture, 500.0, 450.0)
-  expect behind.r < 90 and behind.r > behind.b + 20
+  expect behind.r + behind.g + behind.b < 200 and behind.r > behind.b + 20
 }
 
 test "keys and drags both turn her, and a drag that's interrupted turns her no further" {

@@ -2,7 +2,7 @@
 import browser
 import math { tau }
 import ../rules/color { Color }
-import ../rules/vector { Vector }
+import ../rules/vector { Vector, up }
 import ../rules/lens { Dot, Lens }
 import ./shapes { Part }
 import ./sky
@@ -26,6 +26,8 @@ pub fn Brush.paint(self, part: Part) {
   match part.form {
     :face(corners, _) => @fill_polygon(corners, paint, part.beat)
     :rod(from, to, width) => @fill_polygon(@ribbon(from, to, width), paint, part.beat)
+    :letter(glyph, right) =>
+      @fill_letter(part, glyph, right, paint.shifted(seen.doppler * part.beat))
     :ball => @fill_ball(part, paint.shifted(seen.doppler * part.beat))
     :halo => @fill_halo(part, part.paint.shifted(seen.doppler * part.beat))
   }
@@ -68,6 +70,26 @@ fn Brush.fill_halo(self, part: Part, seen: Color) {
   glow.add_color_stop(1, seen.css_with_alpha(0.0))
   @pen.fill_style = glow
   @pen.fill_rect(dot.x - radius, dot.y - radius, 2.0 * radius, 2.0 * radius)
+}
+
+// Letters are set at this many pixels, and then stretched to fit.
+const type_size = 64.0
+pub const font = "bold 64px Helvetica, Arial, sans-serif"
+
+// A letter is small enough to be slanted and stretched as a whole.
+fn Brush.fill_letter(self, part: Part, glyph: Str, right: Vector, seen: Color) {
+  if right.turned_right().dot(@lens.eye.position - part.center) <= 0.0 { return }
+  step = part.radius / type_size
+  dot = @lens.project(part.center)
+  across = @lens.project(part.center + right * step)
+  down = @lens.project(part.center - up * step)
+  if dot.scale == 0.0 { return }
+
+  @pen.save()
+  @pen.transform(across.x - dot.x, across.y - dot.y, down.x - dot.x, down.y - dot.y, dot.x, dot.y)
+  @pen.fill_style = seen.css()
+  @pen.fill_text(glyph, 0, type_size * 0.36)
+  @pen.restore()
 }
 
 // A rectangle of the screen.

@@ -1,7 +1,7 @@
 // Paints a whole view of the town.
 import browser
 import ../rules/color { Color }
-import ./brush { Area, Brush }
+import ./brush { Area, Brush, font }
 import ./ground
 import ../rules/lens { Lens }
 import ./scene { Scenery }
@@ -14,9 +14,13 @@ pub fn paint(canvas: HTMLCanvasElement, lens: Lens, scenery: Scenery) {
   pen.reset_transform()
   pen.scale(F64(canvas.width) / lens.width, F64(canvas.height) / lens.height)
 
+  pen.font = font
+  pen.text_align = :center
+
   brush = Brush { pen, lens }
   paint_sky(brush)
   for star in scenery.stars { paint_star(brush, star) }
+  paint_prop(brush, scenery.distance)
   brush.load(ground.road, 1.0, Area { ..brush.whole_screen(), top: lens.horizon })
   pen.fill_rect(0, lens.horizon - 1.0, lens.width, lens.height)
   for prop in scenery.ground { paint_prop(brush, prop) }

@@ -1,6 +1,7 @@
 // Everything that there is to see, in the order that it has to be painted.
 import ../rules/eye { Eye }
 import ./clock_faces
+import ./furniture
 import ./ground
 import ./houses
 import ../rules/lens { Lens }
@@ -10,6 +11,7 @@ import ./sky
 // The part of the town that never changes, which is built once.
 pub type Scenery {
   pub readonly stars: List<sky.Star>,
+  pub readonly distance: Prop,
   pub readonly ground: List<Prop>,
   standing: List<Frozen<Prop>>,
 }
@@ -17,8 +19,9 @@ pub type Scenery {
 pub fn Scenery.new() -> Scenery {
   Scenery {
     stars: sky.stars(),
+    distance: sky.moon_and_hills(),
     ground: ground.all(),
-    standing: houses.all().map(prop => Frozen.of(prop)),
+    standing: (houses.all() + furniture.all()).map(prop => Frozen.of(prop)),
   }
 }
 
@@ -32,4 +35,4 @@ pub fn Scenery.in_view(self, lens: Lens) -> List<Frozen<Prop>> {
 }
 
 // What has to be built afresh for each frame, as it was when its light left it.
-fn changing(eye: Eye) -> List<Prop> { clock_faces.all(eye) }
+fn changing(eye: Eye) -> List<Prop> { clock_faces.all(eye) + furniture.lantern_strings(eye) }

@@ -7,6 +7,8 @@ pub type Form =
   // A polygon, whose corners run counterclockwise as seen from its front.
   | face(corners: List<Vector>, normal: Vector)
   | ball
+  // Its part's radius is the size of its type.
+  | letter(glyph: Text, right: Vector)
   | halo
   | rod(from: Vector, to: Vector, width: F64)
 

@@ -4,6 +4,7 @@ import random
 import ../rules/color { Color }
 import ../rules/vector { Vector, up }
 import ../rules/lens { Lens }
+import ./shapes { Part, Prop, Wall, ball, face, halo }
 
 const zenith = Color(0x171c55)
 const midway = Color(0x5a4f9e)
@@ -50,4 +51,24 @@ pub fn stars() -> List<Star> {
     direction = Vector.toward(tau * rng.float()) * (1.0 - height * height).sqrt() + up * height
     Star { position: direction * 1e6, size: 0.7 + 1.7 * rng.float() * height.sqrt() }
   })
+}
+
+pub fn moon_and_hills() -> Prop {
+  moon = Vector(-150.0, 900.0, 430.0)
+  moonlight = Color(0xfffbe8) * 1.3
+  var parts: List<Part> = [halo(moon, 120.0, moonlight * 0.6), ball(moon, 26.0, moonlight)]
+  var rng = random.new(1849)
+  for hill in 0..18 {
+    toward = Vector.toward(F64(hill) * 2.4)
+    wall = Wall.facing(toward * 600.0, -toward)
+    height = 22.0 + 30.0 * rng.float()
+    skyline = List.filled_by(13, i => {
+      share = F64(i) / 12.0
+      wall.at(230.0 - 460.0 * share, height * (1.0 - (tau * share).cos()) / 2.0)
+    })
+
+    parts.push(face(skyline, Color(0x272660) * (1.3 - F64(hill) / 24.0)))
+  }
+
+  Prop(Vector {}, parts)
 }

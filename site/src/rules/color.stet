@@ -64,7 +64,7 @@ fn daylight(shift: F64) -> Color {
   if shift >= 0.0 {
     Color { red: 1.0 + 0.05 * strength, green: 1.0 + 0.55 * strength, blue: 1.0 + 1.5 * strength }
   } else {
-    Color { red: 1.0 + 0.35 * strength, green: 1.0 + 1.1 * strength, blue: 1.0 + 1.3 * strength }
+    Color { red: 1.0 + 0.1 * strength, green: 1.0 + 1.15 * strength, blue: 1.0 + 1.2 * strength }
   }
 }
 
