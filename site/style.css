@@ -32,3 +32,15 @@ h1 { margin: 0; font-size: 1.35rem; text-shadow: 0 1px 8px var(--night) }
 }
 
 .caption { color: var(--dim); font-size: 0.7rem; letter-spacing: 0.08em; text-transform: uppercase }
+
+.cards {
+  position: absolute;
+  top: calc(var(--edge) + 2.6rem);
+  left: var(--edge);
+  display: grid;
+  gap: 0.5rem;
+  width: 18.5rem;
+}
+
+.panel { display: grid; gap: 0.45rem; padding: 0.7rem 0.9rem; font-size: 0.9rem; line-height: 1.35 }
+.panel p { margin: 0 }

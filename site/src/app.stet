@@ -5,6 +5,7 @@ import ./input
 import ./stroll
 import ./views/clock_tags { ClockTags }
 import ./views/dashboard { Dashboard }
+import ./views/poster_card { PosterCard }
 import ./views/street { Street }
 
 type Shortcut = stop | look_back
@@ -35,6 +36,7 @@ view Page() {
     <Street/>
     <ClockTags/>
     <header><h1>"Walking Near Light Speed"</h1></header>
+    <div class="cards"><PosterCard/></div>
     <Dashboard/>
     <tooltips.Tooltips/>
   </main>

@@ -111,3 +111,15 @@ test "the tower's tag is 22.8 seconds behind town time, and races once she walks
   wait(2s)
   expect seconds_on(text_of(tab, "{tag} b")).is_near(before + 3.97, 0.11)
 }
+
+test "the first poster is blank at rest, reads at a brisk pace, and is blank again at a sprint" {
+  tab = open_town()
+  expect text_of(tab, "#poster .caption").lower_ascii() == "poster · ink arrives at 900 nm"
+  expect text_of(tab, "#poster p") == "Too red to see. Walk toward it faster."
+  tab.type("Pace", "5000")
+  wait(2s)
+  expect text_of(tab, "#poster p") == "“WELCOME, WALKER!”"
+  tab.type("Pace", "12000")
+  wait(1200ms)
+  expect text_of(tab, "#poster p") == "Now it's too violet to see. Slow down."
+}

@@ -26,8 +26,10 @@ pub fn Brush.paint(self, part: Part) {
   match part.form {
     :face(corners, _) => @fill_polygon(corners, paint, part.beat)
     :rod(from, to, width) => @fill_polygon(@ribbon(from, to, width), paint, part.beat)
-    :letter(glyph, right) =>
-      @fill_letter(part, glyph, right, paint.shifted(seen.doppler * part.beat))
+    :letter(glyph, right) => {
+      ink = if part.is_as_seen { part.paint } else { paint.shifted(seen.doppler * part.beat) }
+      @fill_letter(part, glyph, right, ink)
+    }
     :ball => @fill_ball(part, paint.shifted(seen.doppler * part.beat))
     :halo => @fill_halo(part, part.paint.shifted(seen.doppler * part.beat))
   }

@@ -38,7 +38,7 @@ fn lamp(foot: Vector) -> Prop {
 
 fn trees() -> List<Prop> {
   var rng = random.new(1676), props = List<Prop>()
-  for x in [-36.0, -28.0, -20.0, -12.0] { props.push(tree(Vector(x, 67.5), leaves, edit rng)) }
+  for x in [-36.0, -28.0, -20.0] { props.push(tree(Vector(x, 67.5), leaves, edit rng)) }
   for y in [76.0, 85.0, 94.0] { props.push(tree(Vector(-37.0, y), blossom, edit rng)) }
   for x in [12.0, 22.0, 32.0] { props.push(tree(Vector(x, 101.0), blossom, edit rng)) }
   props

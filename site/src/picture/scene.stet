@@ -1,5 +1,6 @@
 // Everything that there is to see, in the order that it has to be painted.
 import ../rules/eye { Eye }
+import ./banners
 import ./clock_faces
 import ./furniture
 import ./ground
@@ -35,4 +36,6 @@ pub fn Scenery.in_view(self, lens: Lens) -> List<Frozen<Prop>> {
 }
 
 // What has to be built afresh for each frame, as it was when its light left it.
-fn changing(eye: Eye) -> List<Prop> { clock_faces.all(eye) + furniture.lantern_strings(eye) }
+fn changing(eye: Eye) -> List<Prop> {
+  clock_faces.all(eye) + banners.all(eye) + furniture.lantern_strings(eye)
+}

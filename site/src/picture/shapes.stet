@@ -13,8 +13,15 @@ pub type Form =
   | rod(from: Vector, to: Vector, width: F64)
 
 // `center` and `radius` give a ball that holds the part. `beat` is the Doppler shift that comes of
-// the part's own motion.
-pub data Part { form: Form, paint: Color, center: Vector, radius: F64, beat: F64 = 1.0 }
+// the part's own motion. If `is_as_seen`, its paint has been shifted already.
+pub data Part {
+  form: Form,
+  paint: Color,
+  center: Vector,
+  radius: F64,
+  beat: F64 = 1.0,
+  is_as_seen: Bool = false,
+}
 
 // Something that stands by itself, such as a house. Its parts are painted in order.
 pub data Prop { parts: List<Part>, center: Vector, radius: F64 }

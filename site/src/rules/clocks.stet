@@ -17,7 +17,7 @@ pub const tower = Clock {
 
 pub const on_posts = [
   on_post("High Street", 5.0, 44.0),
-  on_post("The Green", -7.0, 68.0),
+  on_post("The Green", -14.0, 65.0),
   on_post("North End", -5.0, 152.0),
   on_post("South End", -5.0, 8.0),
   on_post("The Quay", 49.2, 60.0),

@@ -3,9 +3,9 @@ import ./walker { Controls, Move, Walker, three_fifths, walk }
 
 fn readings(eye: Eye) -> List<Reading> { in_sight(Lens(eye, 1000.0, 600.0)) }
 
-test "from the start she sees the tower and two nearer clocks, each by its own old light" {
+test "from the start she sees the tower and two other clocks, each by its own old light" {
   seen = readings(Eye(Pose.of(Walker())))
-  expect seen.map(reading => reading.clock.name)[..3] == ["Gate Tower", "High Street", "The Green"]
+  expect seen.map(reading => reading.clock.name) == ["Gate Tower", "High Street", "North End"]
 
   // The tower's face is 90 meters north and 15.8 up, which is 91.376 away.
   expect seen[0].time / 1000 == -22_844

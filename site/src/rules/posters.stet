@@ -1,0 +1,81 @@
+// Posters whose ink glows at one wavelength that the eye can't see, until her speed shifts it.
+import ./color { Color, red_limit, violet_limit }
+import ./eye { Eye }
+import ./lens { Lens }
+import ./town
+import ./vector { Vector }
+
+// Each hangs across a street that runs north, and is printed on both sides. `ink` is in nanometers.
+pub table Poster | place: Str | ink: F64 | x: F64 | y: F64 | width: F64 | top_line: Str
+    | bottom_line: Str {
+  welcome  | "High Street" | 900.0  | -3.5  | 48.0  | 4.6  | "WELCOME,"  | "WALKER!"
+  hurry    | "West Lane"   | 1600.0 | -44.0 | 118.0 | 9.0  | "HURRY AND" | "STAY YOUNG"
+  limit    | "the Quay"    | 3000.0 | 44.0  | 124.0 | 11.0 | "LIGHT"     | "STILL WINS"
+  farewell | "North End"   | 250.0  | 0.0   | 130.0 | 7.0  | "MISS YOU"  | "ALREADY"
+}
+
+// The first is hung low, where it's hard to miss.
+pub fn Poster.bottom(self) -> F64 {
+  if self == :welcome { 2.5 } else { 5.4 }
+}
+
+pub fn Poster.height(self) -> F64 { @width / 2.0 }
+pub fn Poster.center(self) -> Vector { Vector(@x, @y, @bottom() + @height() / 2.0) }
+pub fn Poster.words(self) -> Text { "{@top_line} {@bottom_line}" }
+pub fn Poster.is_infrared(self) -> Bool { @ink > red_limit }
+
+// The wavelength at which the ink's light reaches her.
+pub fn Poster.wavelength_seen(self, eye: Eye) -> F64 { @ink / eye.see(@center()).doppler }
+
+// The color of its letters, or none while they can't be seen.
+pub fn Poster.ink_seen(self, eye: Eye) -> Color? { color.of_wavelength(@wavelength_seen(eye)) }
+
+// The slowest and the fastest speeds at which it shows, in percent of light's, for someone who
+// goes straight toward an infrared poster or straight away from an ultraviolet one.
+pub fn Poster.speeds(self) -> (Int, Int) {
+  (a, b) = (speed_for(@ink / red_limit), speed_for(@ink / violet_limit))
+  (min(a, b).ceil().to_int_clamped(), max(a, b).floor().to_int_clamped())
+}
+
+fn speed_for(doppler: F64) -> F64 { 100.0 * (doppler.ln().tanh()).abs() }
+
+pub type Legibility = too_red | too_violet | too_small | legible
+
+pub data Glimpse { poster: Poster, wavelength: F64, legibility: Legibility }
+
+// She notices a poster within this many meters, and can read one that looks this many radians wide.
+const notice_range = 50.0
+const legible_angle = 0.09
+
+// The nearest poster that's in view and more or less square on to her.
+pub fn in_sight(lens: Lens) -> Glimpse? {
+  eye = lens.eye
+  noticed = Poster.all.filter(poster => is_noticed(poster, lens))
+  poster = try noticed.min_by(poster => (poster.center() - eye.position).length())
+  wavelength = poster.wavelength_seen(eye)
+  legibility: Legibility = if poster.ink_seen(eye) is none {
+    if wavelength > red_limit { :too_red } else { :too_violet }
+  } else if poster.width / eye.see(poster.center()).offset.length() < legible_angle {
+    :too_small
+  } else {
+    :legible
+  }
+
+  Glimpse { poster, wavelength, legibility }
+}
+
+fn is_noticed(poster: Poster, lens: Lens) -> Bool {
+  eye = lens.eye
+  offset = poster.center() - eye.position
+  is_square_on = offset.unit().y.abs() > 0.82
+  is_before_her = offset.unit().dot(eye.forward) > 0.82
+
+  // The Gate Tower hides the poster that hangs behind it.
+  is_behind_gate = poster == :farewell and eye.position.y < F64(town.gate.north)
+  offset.length() < notice_range
+    and is_square_on
+    and is_before_her
+    and not is_behind_gate
+    and lens.shows(poster.center())
+    and town.is_in_plain_view(eye.position, poster.center())
+}
