@@ -3,6 +3,7 @@ import ../rules/color { Color }
 import ../rules/town { Plot }
 import ../rules/vector { Vector }
 import ./shapes { Part, Prop, patch }
+import ./tram
 
 pub const road = Color(0x4c4668)
 const flagstone = Color(0x585173)
@@ -27,6 +28,7 @@ pub fn all() -> List<Prop> {
   parts.push(cover(Plot { ..edge, south: edge.south - 8, north: edge.south }, 2.0, sidewalk))
   parts.push(cover(Plot { ..edge, south: edge.north, north: edge.north + 8 }, 2.0, sidewalk))
   parts.push(patch(Vector(F64(edge.east) + 8.0, -600.0), Vector(700.0, 800.0), water))
+  parts.append(tram.track())
   patches.push(Prop(edge.middle(), parts))
 
   for y in town.market.south..town.market.north by 6 {

@@ -8,6 +8,8 @@ import ./houses
 import ../rules/lens { Lens }
 import ./shapes { Prop }
 import ./sky
+import ./tram
+import ./wheel
 
 // The part of the town that never changes, which is built once.
 pub type Scenery {
@@ -22,7 +24,7 @@ pub fn Scenery.new() -> Scenery {
     stars: sky.stars(),
     distance: sky.moon_and_hills(),
     ground: ground.all(),
-    standing: (houses.all() + furniture.all()).map(prop => Frozen.of(prop)),
+    standing: (houses.all() + furniture.all() + tram.sheds()).map(prop => Frozen.of(prop)),
   }
 }
 
@@ -37,5 +39,9 @@ pub fn Scenery.in_view(self, lens: Lens) -> List<Frozen<Prop>> {
 
 // What has to be built afresh for each frame, as it was when its light left it.
 fn changing(eye: Eye) -> List<Prop> {
-  clock_faces.all(eye) + banners.all(eye) + furniture.lantern_strings(eye)
+  clock_faces.all(eye)
+    + banners.all(eye)
+    + furniture.lantern_strings(eye)
+    + tram.all(eye)
+    + [wheel.wheel(eye)]
 }
