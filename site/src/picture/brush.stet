@@ -2,6 +2,7 @@
 import browser
 import math { tau }
 import ../rules/color { Color }
+import ../rules/town
 import ../rules/vector { Vector, up }
 import ../rules/lens { Dot, Lens }
 import ./shapes { Part }
@@ -9,18 +10,27 @@ import ./sky
 
 pub data Brush { pen: CanvasRenderingContext2D, lens: Lens }
 
-// A part whose radius is under this many pixels is left out.
-const smallest_part = 0.7
+// A part that would be under this many pixels from its middle to its edge is left out.
+const smallest_part = 0.6
 
-pub fn Brush.paint(self, part: Part) {
-  if part.form is :face(corners, normal) and normal.dot(@lens.eye.position - corners[0]) <= 0.0 {
-    return
+// Calls to the canvas take most of a frame's time, so this turns down all that it can.
+fn Brush.is_worth_painting(self, part: Part) -> Bool {
+  eye = @lens.eye
+  var slant = 1.0
+  if part.form is :face(corners, normal) {
+    height = normal.dot(eye.position - corners[0])
+    if height <= 0.0 { return false }
+    slant = min(1.0, height / max((part.center - eye.position).length() - part.radius, 0.01))
   }
 
-  if not @lens.may_show(part.center, part.radius) { return }
-  seen = @lens.eye.see(part.center)
-  if part.radius * @lens.focal < smallest_part * seen.offset.length() { return }
+  @lens.may_show(part.center, part.radius)
+    and part.radius * slant * @lens.focal >= smallest_part * eye.see(part.center).offset.length()
+    and not town.is_hidden(eye.position, part.center, part.radius)
+}
 
+pub fn Brush.paint(self, part: Part) {
+  if not @is_worth_painting(part) { return }
+  seen = @lens.eye.see(part.center)
   distance = (part.center - @lens.eye.position).length()
   paint = part.paint.mixed(sky.haze, 0.6 * distance / (distance + 220.0))
   match part.form {

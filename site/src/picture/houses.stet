@@ -19,7 +19,7 @@ const dark_glass = Color(0x2b3566)
 
 data Design { stories: Int, plaster: Color, roof: Color, door: Color }
 
-fn Design.eaves(self) -> F64 { F64(@stories) * story + 0.6 }
+fn Design.eaves(self) -> F64 { town.lowest_eaves + F64(@stories - 2) * story }
 
 pub fn all() -> List<Prop> {
   var rng = random.new(1905), houses = List<Prop>()

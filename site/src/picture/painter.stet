@@ -45,8 +45,8 @@ fn paint_sky(brush: Brush) {
 const starlight = Color(0xe8e4ff)
 
 fn paint_star(brush: Brush, star: sky.Star) {
+  if not brush.lens.shows(star.position) { return }
   dot = brush.lens.project(star.position)
-  if dot.scale == 0.0 { return }
   brush.pen.fill_style = starlight.shifted(brush.lens.eye.see(star.position).doppler).css()
   brush.pen.fill_rect(dot.x, dot.y, star.size, star.size)
 }

@@ -12,11 +12,14 @@ pub fn Color.mixed(self, other: Color, share: F64) -> Color { self + (other - se
 
 pub fn level(part: F64) -> u8 { u8((part * 255.0 + 0.5).to_int_clamped(0, 255)) }
 
-pub fn Color.css(self) -> Text { "rgb({level(@red)} {level(@green)} {level(@blue)})" }
+// A canvas reads a color in hex faster than in any other form.
+const hex_pairs = List.filled_by(256, n => n.hex(2))
 
-pub fn Color.css_with_alpha(self, alpha: F64) -> Text {
-  "rgb({level(@red)} {level(@green)} {level(@blue)} / {alpha})"
+pub fn Color.css(self) -> Text {
+  "#{hex_pairs[level(@red)]}{hex_pairs[level(@green)]}{hex_pairs[level(@blue)]}"
 }
+
+pub fn Color.css_with_alpha(self, alpha: F64) -> Text { "{@css()}{hex_pairs[level(alpha)]}" }
 
 // The eye is taken to sample three wavelengths, from blue to red. Each is about 16% longer than the
 // last, and this is the logarithm of that ratio.

@@ -3,7 +3,7 @@ const gray = Color(0x808080)
 
 test "with no shift, every color stays as it is" (r: u8, g: u8, b: u8) {
   paint = Color((Int(r) << 16) | (Int(g) << 8) | Int(b))
-  expect paint.shifted(1.0).css() == "rgb({r} {g} {b})"
+  expect paint.shifted(1.0).css() == "#{Int(r).hex(2)}{Int(g).hex(2)}{Int(b).hex(2)}"
 }
 
 test "a red sign turns green and then blue as she speeds toward it" {
@@ -29,6 +29,6 @@ test "gray is bluer and brighter ahead, and redder and dimmer behind" {
 
 test "only wavelengths from 400 to 700 nanometers have a color" {
   expect of_wavelength(each(399.0, 701.0, F64.nan())) is none
-  expect of_wavelength(550.0)?.css() == "rgb(112 255 64)"
-  expect of_wavelength(700.0)?.css() == "rgb(240 40 56)"
+  expect of_wavelength(550.0)?.css() == "#70ff40"
+  expect of_wavelength(700.0)?.css() == "#f02838"
 }

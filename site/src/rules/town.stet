@@ -73,6 +73,19 @@ pub fn is_in_plain_view(from: Vector, to: Vector) -> Bool {
   not house_blocks.any(block => block.is_crossed(from, to, -0.1))
 }
 
+// No house has eaves lower than this.
+pub const lowest_eaves = 6.6
+
+// True only if the whole of a ball is out of sight behind a block of houses.
+pub fn is_hidden(eye: Vector, center: Vector, radius: F64) -> Bool {
+  headroom = lowest_eaves - radius - eye.z
+  if headroom <= 0.0 { return false }
+
+  // Only the stretch of the line of sight that's below the eaves can be blocked.
+  low_end = eye + (center - eye) * (headroom / max(center.z - eye.z, headroom))
+  house_blocks.any(block => block.is_crossed(eye, low_end, -radius - 0.01))
+}
+
 fn micrometers(meters: F64) -> spacetime.Coordinate {
   (meters * F64(million)).round().to_int_clamped(-500 * million, 500 * million)
 }
@@ -93,3 +106,11 @@ expect is_in_plain_view(Vector(0.0, 0.0), Vector(0.0, 168.0))
 expect is_in_plain_view(Vector(0.0, 50.0), Vector(20.0, 80.0))
 expect not is_in_plain_view(Vector(0.0, 30.0), Vector(20.0, 80.0))
 expect not is_in_plain_view(Vector(0.0, 30.0), Vector(44.0, 30.0))
+
+test "a ball is hidden behind a block, unless it peeks over or round it" {
+  eye = Vector(0.0, 30.0, 1.7)
+  expect is_hidden(eye, Vector(44.0, 30.0, 4.0), 1.0)
+  expect not is_hidden(eye, Vector(44.0, 30.0, 40.0), 1.0)
+  expect not is_hidden(eye, Vector(12.0, 78.0, 4.0), 1.0)
+  expect not is_hidden(eye, Vector(6.0, 40.0, 4.0), 1.0)
+}
