@@ -7,6 +7,7 @@ import ./views/clock_tags { ClockTags }
 import ./views/dashboard { Dashboard }
 import ./views/poster_card { PosterCard }
 import ./views/street { Street }
+import ./views/town_map { TownMap }
 
 type Shortcut = stop | look_back
 
@@ -37,6 +38,7 @@ view Page() {
     <ClockTags/>
     <header><h1>"Walking Near Light Speed"</h1></header>
     <div class="cards"><PosterCard/></div>
+    <TownMap/>
     <Dashboard/>
     <tooltips.Tooltips/>
   </main>

@@ -82,7 +82,7 @@ test "keys and drags both turn her, and a drag that's interrupted turns her no f
   tab.finger_down(picture, 800.0, 300.0)
   tab.finger_move(picture, 200.0, 300.0)
   tab.cancel_touch()
-  tab.point_at(picture, 900.0, 300.0)
+  tab.point_at(picture, 900.0, 420.0)
   wait(1s)
   expect tab.color_at(picture, 500.0, 150.0) == sky
 }

@@ -28,3 +28,22 @@ pub fn seconds_on(reading: Str) -> F64 {
     reading.split(':').list().map(part => part.to_float() else panic("{reading} isn't a time"))
   (parts[0] - 6.0) * 3600.0 + parts[1] * 60.0 + parts[2]
 }
+
+// Clicks the map at a spot that's given in the town's meters.
+pub fn pick_on_map(tab: BrowserTab, x: F64, y: F64) {
+  tab.point_at(css("#map"), x, -y)
+  tab.pointer_down()
+  tab.pointer_up()
+}
+
+// Where the map's arrow is, in meters. Its transform is "translate(X Y) rotate(DEGREES)".
+pub fn spot_on_map(tab: BrowserTab) -> (F64, F64) {
+  transform = tab.attribute(css("#you"), "transform") else panic("the arrow has no transform")
+  numbers = transform
+    .replace("translate(", "")
+    .replace(")", "")
+    .words()
+    .list()
+    .filter_map(word => word.to_float())
+  (numbers[0], -numbers[1])
+}

@@ -3,6 +3,7 @@ import ./input
 import ./rules/lens { Lens }
 import ./rules/outing { Outing }
 import ./rules/spacetime { tick }
+import ./rules/vector { Vector }
 import ./rules/walker { Pace }
 
 pub var outing = Outing()
@@ -31,3 +32,5 @@ pub fn advance(milliseconds: F64) {
 pub fn set_pace(pace: Pace) { @outing.set_pace(pace) }
 
 pub fn turn_head() { @outing.turn_head() }
+
+pub fn walk_to(spot: Vector) { @outing.walk_to(spot) }

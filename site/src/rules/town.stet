@@ -5,9 +5,8 @@ import ./vector { Vector }
 // A rectangle of ground, in whole meters.
 pub data Plot { west: Int, east: Int, south: Int, north: Int }
 
-// The middle of each street that runs north, and of each that runs east.
+// The middle of each street that runs north.
 pub const avenues = [-44, 0, 44]
-pub const cross_streets = [0, 60, 108, 168]
 
 pub const bounds = Plot { west: -50, east: 50, south: -6, north: 174 }
 
@@ -73,6 +72,37 @@ pub fn is_in_plain_view(from: Vector, to: Vector) -> Bool {
   not house_blocks.any(block => block.is_crossed(from, to, -0.1))
 }
 
+// Whether she can walk straight between two spots, and stay `berth` meters from all that's in her
+// way.
+pub fn is_clear(from: Vector, to: Vector, berth: F64) -> Bool {
+  not obstacles.any(plot => plot.is_crossed(from, to, berth))
+}
+
+// The spots that are `berth` meters out from each corner of each obstacle.
+pub fn corners(berth: F64) -> List<Vector> {
+  obstacles.flat_map(plot => {
+    (west, east) = (F64(plot.west) - berth, F64(plot.east) + berth)
+    (south, north) = (F64(plot.south) - berth, F64(plot.north) + berth)
+    [Vector(west, south), Vector(east, south), Vector(east, north), Vector(west, north)]
+  })
+}
+
+// The nearest spot, in whole meters, that's at least three from any wall.
+pub fn nearest_clearing(spot: Vector) -> Vector {
+  var nearest = Vector {}
+  for x in bounds.west + 3..=bounds.east - 3 {
+    for y in bounds.south + 3..=bounds.north - 3 {
+      candidate = Vector(F64(x), F64(y))
+      if (candidate - spot).length() < (nearest - spot).length()
+          and not obstacles.any(plot => plot.holds(x * million, y * million, 3 * million)) {
+        nearest = candidate
+      }
+    }
+  }
+
+  nearest
+}
+
 // No house has eaves lower than this.
 pub const lowest_eaves = 6.6
 
@@ -102,6 +132,8 @@ expect is_open_at(Vector(0.0, 30.0))
 expect not is_open_at(Vector(5.0, 30.0))
 expect not is_open_at(Vector(0.0, 173.0))
 expect not is_open_at(fountain.middle())
+expect nearest_clearing(Vector(10.0, 30.2)) == Vector(3.0, 30.0)
+expect nearest_clearing(Vector(90.0, -50.0)) == Vector(47.0, -3.0)
 expect is_in_plain_view(Vector(0.0, 0.0), Vector(0.0, 168.0))
 expect is_in_plain_view(Vector(0.0, 50.0), Vector(20.0, 80.0))
 expect not is_in_plain_view(Vector(0.0, 30.0), Vector(20.0, 80.0))

@@ -87,6 +87,13 @@ pub fn rapidity(pace: Pace) -> F64 { F64(pace) / 10_000.0 }
 // four.
 pub fn ground_covered(pace: Pace) -> F64 { F64(light_speed) * rapidity(pace).sinh() }
 
+// The fastest pace from which she can slow down to `pace` within `meters`.
+pub fn pace_to_brake_from(pace: Pace, meters: F64) -> Pace {
+  braking = rapidity(slowing_down) * F64(million / tick)
+  gamma = rapidity(pace).cosh() + max(meters, 0.0) * braking / F64(light_speed)
+  (gamma.acosh() * 10_000.0).to_int_clamped(0, top_pace)
+}
+
 fn approach(pace: Pace, wanted: Pace) -> Pace {
   if wanted > pace { min(wanted, pace + speeding_up) } else { max(wanted, pace - slowing_down) }
 }

@@ -1,0 +1,27 @@
+import test_tabs { css, wait }
+import ../helpers { hold, open_town, pick_on_map, spot_on_map, text_of }
+
+with test_tabs
+
+test "a click on a house walks her to the street beside it, where she stops" {
+  tab = open_town()
+  expect spot_on_map(tab) == (0.0, 24.0)
+  pick_on_map(tab, 9.0, 40.0)
+  expect tab.count(css(".destination")) == 1
+  wait(6s)
+  (x, y) = spot_on_map(tab)
+  expect (x - 3.0).hypot(y - 40.0) < 1.5
+  expect text_of(tab, "#speed") == "0.0%" and tab.count(css(".destination")) == 0
+}
+
+test "a key takes the controls back from the guide, and Stop does too" {
+  tab = open_town()
+  pick_on_map(tab, 0.0, 160.0)
+  wait(1s)
+  hold(tab, "left", 200ms)
+  expect tab.count(css(".destination")) == 0 and text_of(tab, "#speed") == "53.7%"
+  pick_on_map(tab, 0.0, 160.0)
+  tab.click("Stop")
+  wait(1s)
+  expect tab.count(css(".destination")) == 0 and text_of(tab, "#speed") == "0.0%"
+}
