@@ -21,12 +21,11 @@ pub view TownMap() {
   live spot = stroll.outing.walker.spot()
   live degrees = stroll.outing.walker.heading / 1000
 
-  <figure class="map glass">
+  <figure class="map glass" aria-label="Map of the town">
     <svg
       id="map"
       viewBox="{left} {top} {width} {height}"
-      role="img"
-      aria-label="Map of the town"
+      role="presentation"
       on.click={walk_to_click(event)}
     >
       <Streets/>

@@ -1,0 +1,89 @@
+// The errands that townspeople need run, and how a run is judged.
+import ./spacetime { million }
+import ./vector { Vector }
+import ./walker { Walker }
+
+// Both deadlines are in whole seconds from the moment that she sets off.
+pub table Errand | watch_deadline: Int | town_deadline: Int {
+  moonflower     | 11                  | 32
+  ice            | 11                  | 24
+  taper          | 15                  | 41
+  twin           | 22                  | 58
+}
+
+// Her watch always gets much less time than the town's clocks do.
+claim every errand: Errand { 0 < 2 * errand.watch_deadline < errand.town_deadline }
+
+// Where the errand's giver stands.
+pub table Errand.start(self) -> Vector {
+  :moonflower => Vector(3.0, 57.0)
+  :ice        => Vector(46.0, 8.0)
+  :taper      => Vector(-46.0, 150.0)
+  :twin       => Vector(-14.0, 84.0)
+}
+
+// Where she has to get to, in order.
+pub table Errand.stops(self) -> List<Vector> {
+  :moonflower => [Vector(0.0, 160.0)]
+  :ice        => [Vector(26.0, 75.0)]
+  :taper      => [Vector(44.0, 90.0)]
+  :twin       => [Vector(0.0, 2.0), Vector(-14.0, 84.0)]
+}
+
+// She's at a place when she's within this many meters of it, which takes in a street's width.
+pub const reach = 6.5
+
+pub fn is_at(visitor: Walker, place: Vector) -> Bool { (visitor.spot() - place).length() <= reach }
+
+// The errand whose giver she's close enough to talk to.
+pub fn within_earshot(visitor: Walker) -> Errand? {
+  Errand.all.first_where(errand => is_at(visitor, errand.start()))
+}
+
+pub type Outcome = under_way | arrived | late_by_watch | late_in_town
+
+// One try at an errand. `latest` is the visitor as she is now, or as she was when it ended.
+pub type Run {
+  pub readonly errand: Errand,
+  pub readonly start: Walker,
+  pub readonly latest: Walker,
+  pub readonly stops_made: Size = 0,
+  pub readonly outcome: Outcome = :under_way,
+}
+  claim (@outcome == :arrived) == (@stops_made == @errand.stops().size)
+  claim @stops_made <= @errand.stops().size
+  // A run is lost exactly when a deadline has passed, even by a microsecond.
+  claim (@outcome == :under_way or @outcome == :arrived)
+    == (@latest.watch - @start.watch <= @errand.watch_deadline * million
+      and @latest.town_time - @start.town_time <= @errand.town_deadline * million)
+  claim if @outcome == :arrived { is_at(@latest, @errand.stops()[@stops_made - 1]) }
+
+pub fn Run.new(errand: Errand, visitor: Walker) -> Run {
+  Run { errand, start: visitor, latest: visitor }
+}
+
+pub fn Run.watch_taken(self) -> Int { @latest.watch - @start.watch }
+pub fn Run.town_taken(self) -> Int { @latest.town_time - @start.town_time }
+
+pub fn Run.next_stop(self) -> Vector? {
+  if @outcome == :under_way { @errand.stops().get(@stops_made) } else { none }
+}
+
+// Judges the run after one of her steps.
+pub fn Run.observe(edit self, visitor: Walker) {
+  claim @errand == old @errand and @start == old @start
+  claim if old @outcome == :under_way { @latest == visitor } else { identical(self, old self) }
+  claim @stops_made == old @stops_made
+    or (@stops_made == old @stops_made + 1 and is_at(visitor, @errand.stops()[old @stops_made]))
+
+  stop = @next_stop() else return
+  @latest = visitor
+  if visitor.watch - @start.watch > @errand.watch_deadline * million {
+    @outcome = :late_by_watch
+  } else if visitor.town_time - @start.town_time > @errand.town_deadline * million {
+    @outcome = :late_in_town
+  } else if is_at(visitor, stop) {
+    @stops_made += 1
+    if @stops_made == @errand.stops().size { @outcome = :arrived }
+  }
+}

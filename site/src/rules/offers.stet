@@ -1,0 +1,63 @@
+// An errand is offered only with a route that has been walked in advance, and found to be in time.
+import ./errands { Errand, Run, is_at }
+import ./guide { Guide }
+import ./spacetime { million }
+import ./walker { Controls, Walker, top_pace }
+
+// A route is the controls for each tick, so walking it again gives the very same result.
+pub type Offer {
+  pub readonly errand: Errand,
+  pub readonly start: Walker,
+  pub readonly route: List<Controls>,
+}
+  claim is_at(@start, @errand.start())
+  claim rehearse(@errand, @start, @route).outcome == :arrived
+
+// Walks a route with the same steps, and the same judge, as she would get.
+pub fn rehearse(errand: Errand, start: Walker, route: [Controls]) -> Run {
+  claim result.errand == errand and result.start == start
+
+  var visitor = start, run = Run(errand, start)
+  for controls in route {
+    invariant run.errand == errand and run.start == start
+
+    visitor.step(controls)
+    run.observe(visitor)
+  }
+
+  run
+}
+
+// The guide only proposes a route. Whether it's good enough is for the rehearsal to say.
+pub fn Offer.find(errand: Errand, visitor: Walker) -> Offer? {
+  claim if result is some(offer) { offer.errand == errand and offer.start == visitor }
+
+  if not is_at(visitor, errand.start()) { return none }
+  route = propose(errand, visitor)
+  if rehearse(errand, visitor, route).outcome != :arrived { return none }
+  Offer { errand, start: visitor, route }
+}
+
+// How the checked route goes.
+pub fn Offer.rehearsal(self) -> Run {
+  claim result.latest.watch - @start.watch <= @errand.watch_deadline * million
+  claim result.latest.town_time - @start.town_time <= @errand.town_deadline * million
+  claim is_at(result.latest, @errand.stops()[@errand.stops().size - 1])
+
+  rehearse(@errand, @start, @route)
+}
+
+fn propose(errand: Errand, start: Walker) -> List<Controls> {
+  var visitor = start, route = List<Controls>()
+  most_ticks = errand.watch_deadline * million / spacetime.tick
+  for stop in errand.stops() {
+    guide = Guide(stop, top_pace, false)
+    while not is_at(visitor, stop) and route.size < most_ticks {
+      controls = guide.controls(visitor)
+      route.push(controls)
+      visitor.step(controls)
+    }
+  }
+
+  route
+}

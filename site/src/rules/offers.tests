@@ -1,0 +1,46 @@
+import ./guide { lead }
+import ./town
+import ./vector { Vector }
+
+pub fn beside_giver(errand: Errand) -> Walker {
+  var visitor = Walker()
+  _ = lead(edit visitor, errand.start())
+  visitor
+}
+
+test "every errand is offered to someone who stands by its giver, whichever way she faces" {
+  set_time_limit(120s)
+  errand = each(Errand.moonflower, Errand.ice, Errand.taper, Errand.twin)
+  var visitor = Walker()
+  bearing = each(0.0, 1.6, 3.1, 4.7)
+  _ = lead(edit visitor, town.nearest_clearing(errand.start() + Vector.toward(bearing) * 4.5))
+  for _ in 0..each(0, 120, 240) { visitor.step(Controls { turn: 1000 }) }
+  offer = Offer.find(errand, visitor) else panic("{errand.name} wasn't offered")
+
+  // This walks the route again without the judge.
+  for controls in offer.route { visitor.step(controls) }
+  expect visitor.watch - offer.start.watch <= errand.watch_deadline * million
+  expect visitor.town_time - offer.start.town_time <= errand.town_deadline * million
+  expect errand.stops().last() is some(goal) and (visitor.spot() - goal).length() <= 6.5
+}
+
+test "an errand isn't offered away from its giver" {
+  expect Offer.find(:moonflower, Walker()) is none
+}
+
+test "an errand isn't offered to someone who's tearing past in the wrong direction" {
+  var visitor = Walker()
+  _ = lead(edit visitor, Vector(0.0, 150.0))
+  south = Guide(Vector(0.0, 0.0), top_pace, false)
+  while not is_at(visitor, Errand.moonflower.start()) { visitor.step(south.controls(visitor)) }
+  expect Offer.find(:moonflower, visitor) is none
+}
+
+test "no errand can be done without her watch falling behind" {
+  for errand in Errand.all {
+    goal = errand.stops()[0]
+    meters = (goal - errand.start()).length() - 2.0 * errands.reach
+    legs = F64(errand.stops().size)
+    expect legs * meters > 4.0 * F64(errand.watch_deadline)
+  }
+}
