@@ -44,3 +44,5 @@ h1 { margin: 0; font-size: 1.35rem; text-shadow: 0 1px 8px var(--night) }
 
 .panel { display: grid; gap: 0.45rem; padding: 0.7rem 0.9rem; font-size: 0.9rem; line-height: 1.35 }
 .panel p { margin: 0 }
+
+dialog { background: #1c1a3c; color: var(--cream) }

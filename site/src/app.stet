@@ -5,21 +5,26 @@ import ./input
 import ./stroll
 import ./views/clock_tags { ClockTags }
 import ./views/dashboard { Dashboard }
+import ./views/errand_card { ErrandCard }
+import ./views/talk { Talk }
+import ./views/goal_pin { GoalPin }
 import ./views/poster_card { PosterCard }
 import ./views/street { Street }
 import ./views/town_map { TownMap }
 
-type Shortcut = stop | look_back
+type Shortcut = stop | look_back | talk
 
 const commands = [
   Command { id: Shortcut.stop, label: "Stop", keys: "space" },
   Command { id: Shortcut.look_back, label: "Look back, or ahead again", keys: "b" },
+  Command { id: Shortcut.talk, label: "Talk to someone nearby", keys: "e" },
 ]
 
 fn run(shortcut: Shortcut) {
   match shortcut {
     :stop => stroll.set_pace(0)
     :look_back => stroll.turn_head()
+    :talk => stroll.talk()
   }
 }
 
@@ -36,10 +41,12 @@ view Page() {
   >
     <Street/>
     <ClockTags/>
+    if stroll.outing.run?.next_stop() is some(stop) { <GoalPin stop={stop}/> }
     <header><h1>"Walking Near Light Speed"</h1></header>
-    <div class="cards"><PosterCard/></div>
+    <div class="cards"><ErrandCard/><PosterCard/></div>
     <TownMap/>
     <Dashboard/>
+    if stroll.overlay is some(:talk(errand, offer)) { <Talk errand={errand} offer={offer}/> }
     <tooltips.Tooltips/>
   </main>
 }

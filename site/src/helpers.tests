@@ -47,3 +47,12 @@ pub fn spot_on_map(tab: BrowserTab) -> (F64, F64) {
     .filter_map(word => word.to_float())
   (numbers[0], -numbers[1])
 }
+
+// Walks her up the High Street to the florist, facing north, and starts a conversation.
+pub fn talk_to_florist(tab: BrowserTab) {
+  tab.type("Pace", "16000")
+  wait(4200ms)
+  tab.press("space")
+  wait(1200ms)
+  tab.click("Talk to the florist")
+}

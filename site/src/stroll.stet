@@ -1,12 +1,25 @@
 // The state of the stroll, which each frame moves on.
 import ./input
 import ./rules/lens { Lens }
+import ./rules/errands { Errand }
+import ./rules/offers { Offer }
 import ./rules/outing { Outing }
 import ./rules/spacetime { tick }
 import ./rules/vector { Vector }
 import ./rules/walker { Pace }
 
 pub var outing = Outing()
+
+// Both clocks stop for as long as one of these covers the town.
+pub type Overlay = talk(Errand, Offer?)
+
+pub var overlay: Overlay? = none
+
+pub live giver_nearby = if @outing.is_on_errand() {
+  none
+} else {
+  errands.within_earshot(@outing.walker)
+}
 
 // The view fills the window.
 var window_size = Window.size()
@@ -22,6 +35,7 @@ const longest_frame = 250_000
 // Her watch keeps the reader's time, so it's the town that speeds up.
 pub fn advance(milliseconds: F64) {
   @window_size = Window.size()
+  if @overlay is not none { return }
   @spare_time += (milliseconds * 1000.0).round().to_int_clamped(0, longest_frame)
   while @spare_time >= tick {
     @spare_time -= tick
@@ -34,3 +48,29 @@ pub fn set_pace(pace: Pace) { @outing.set_pace(pace) }
 pub fn turn_head() { @outing.turn_head() }
 
 pub fn walk_to(spot: Vector) { @outing.walk_to(spot) }
+
+pub fn open(take next: Overlay) {
+  input.let_go()
+  @overlay = next
+}
+
+pub fn close() { @overlay = none }
+
+// The world stands still while they talk, so the offer's route starts from just where she is.
+pub fn talk() {
+  errand = @giver_nearby else return
+  open(:talk(errand, Offer.find(errand, @outing.walker)))
+}
+
+pub fn accept(offer: Offer, is_demonstration: Bool) {
+  @outing.accept(offer, is_demonstration)
+  close()
+}
+
+pub fn drop_errand() { @outing.drop_errand() }
+
+pub fn visit_giver(errand: Errand) {
+  @outing.drop_errand()
+  @outing.walk_to(errand.doorstep(), ending: :face(errand.start()))
+  close()
+}

@@ -6,6 +6,7 @@ import ./furniture
 import ./ground
 import ./houses
 import ../rules/lens { Lens }
+import ./people
 import ./shapes { Prop }
 import ./sky
 import ./tram
@@ -24,7 +25,9 @@ pub fn Scenery.new() -> Scenery {
     stars: sky.stars(),
     distance: sky.moon_and_hills(),
     ground: ground.all(),
-    standing: (houses.all() + furniture.all() + tram.sheds()).map(prop => Frozen.of(prop)),
+    standing: (houses.all() + furniture.all() + people.givers() + tram.sheds()).map(
+      prop => Frozen.of(prop)
+    ),
   }
 }
 

@@ -22,6 +22,14 @@ pub table Errand.start(self) -> Vector {
   :twin       => Vector(-14.0, 84.0)
 }
 
+// A good place to stand, to talk to the giver.
+pub table Errand.doorstep(self) -> Vector {
+  :moonflower => Vector(0.0, 53.0)
+  :ice        => Vector(43.0, 4.0)
+  :taper      => Vector(-43.0, 154.0)
+  :twin       => Vector(-9.0, 86.0)
+}
+
 // Where she has to get to, in order.
 pub table Errand.stops(self) -> List<Vector> {
   :moonflower => [Vector(0.0, 160.0)]

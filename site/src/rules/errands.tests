@@ -4,7 +4,7 @@ import ./walker { Controls, Pace, top_pace }
 
 // Heads for a spot until she's there, or the run is over.
 fn make_for(edit run: Run, edit visitor: Walker, spot: Vector, pace: Pace) {
-  guide = Guide(spot, pace, false)
+  guide = Guide(spot, pace, :pass)
   while run.outcome == :under_way and not is_at(visitor, spot) {
     visitor.step(guide.controls(visitor))
     run.observe(visitor)

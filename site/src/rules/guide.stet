@@ -1,16 +1,18 @@
 // Finds a way through the streets, and works the controls to follow it.
 import ./town
 import ./vector { Vector, turn_between }
-import ./walker { Controls, Pace, Walker, turn_by }
+import ./walker { Controls, Pace, Turn, Walker, turn_by }
 
 // `to_go` is the length of the shortest way from here to the destination.
 data Waypoint { spot: Vector, to_go: F64 }
 
-// The guide takes her past the destination at full pace, unless it `stops_there`.
+// What she does at the destination: go by at full pace, stop, or stop and turn to look at a spot.
+pub type Ending = pass | stop | face(Vector)
+
 pub type Guide {
   pub readonly destination: Vector,
   cruise: Pace,
-  stops_there: Bool,
+  ending: Ending,
   waypoints: List<Waypoint>,
 }
 
@@ -21,8 +23,8 @@ const narrow_berth = 1.499
 
 const corner_pace = 12_000
 
-pub fn Guide.new(destination: Vector, cruise: Pace, stops_there: Bool) -> Guide {
-  Guide { destination, cruise, stops_there, waypoints: survey(destination) }
+pub fn Guide.new(destination: Vector, cruise: Pace, ending: Ending) -> Guide {
+  Guide { destination, cruise, ending, waypoints: survey(destination) }
 }
 
 // A shortest way only turns at corners, so this is Dijkstra's search over those.
@@ -56,23 +58,34 @@ fn best_from(spot: Vector, waypoints: [Waypoint], berth: F64) -> Waypoint? {
 }
 
 pub fn Guide.has_arrived(self, visitor: Walker) -> Bool {
-  visitor.pace == 0 and (@destination - visitor.spot()).length() < 1.0
+  visitor.pace == 0 and @is_close(visitor) and @last_turn(visitor) == 0
 }
+
+fn Guide.is_close(self, visitor: Walker) -> Bool { (@destination - visitor.spot()).length() < 1.0 }
+
+fn Guide.last_turn(self, visitor: Walker) -> Turn {
+  :face(spot) = @ending else return 0
+  error = error_toward(spot, visitor)
+  if error.abs() < 0.01 { 0 } else { ease_into(error / 2.0) }
+}
+
+fn error_toward(spot: Vector, visitor: Walker) -> F64 {
+  turn_between(walker.radians(visitor.heading), (spot - visitor.spot()).bearing())
+}
+
+fn ease_into(angle: F64) -> Turn { turn_by(angle.clamp(-0.35, 0.35) / 25.0) }
 
 pub fn Guide.controls(self, visitor: Walker) -> Controls {
   spot = visitor.spot()
-  if @stops_there and (@destination - spot).length() < 1.0 { return Controls {} }
+  if @ending != :pass and @is_close(visitor) { return Controls { turn: @last_turn(visitor) } }
   aim = best_from(spot, @waypoints, wide_berth)
     else best_from(spot, @waypoints, narrow_berth)
     else return Controls {}
 
-  error = turn_between(walker.radians(visitor.heading), (aim.spot - spot).bearing())
-  pace_there = if aim.to_go > 0.0 { corner_pace } else if @stops_there { 0 } else { @cruise }
+  error = error_toward(aim.spot, visitor)
+  pace_there = if aim.to_go > 0.0 { corner_pace } else if @ending == :pass { @cruise } else { 0 }
   pace = min(@cruise, walker.pace_to_brake_from(pace_there, (aim.spot - spot).length() - 0.8))
 
-  // She eases into each turn, and slows down for as long as she's facing the wrong way.
-  Controls {
-    pace: if error.abs() > 0.7 { 0 } else { pace },
-    turn: turn_by(error.clamp(-0.35, 0.35) / 25.0),
-  }
+  // She slows down for as long as she's facing the wrong way.
+  Controls { pace: if error.abs() > 0.7 { 0 } else { pace }, turn: ease_into(error) }
 }

@@ -1,6 +1,6 @@
 // Has the guide walk her to a spot, and gives the seconds that it took on her watch.
 pub fn lead(edit visitor: Walker, destination: Vector, cruise: Pace = 16_000) -> F64 {
-  guide = Guide(destination, cruise, true)
+  guide = Guide(destination, cruise, :stop)
   for ticks in 0..15_000 {
     if guide.has_arrived(visitor) { return F64(ticks) / 250.0 }
     visitor.step(guide.controls(visitor))

@@ -51,7 +51,7 @@ fn propose(errand: Errand, start: Walker) -> List<Controls> {
   var visitor = start, route = List<Controls>()
   most_ticks = errand.watch_deadline * million / spacetime.tick
   for stop in errand.stops() {
-    guide = Guide(stop, top_pace, false)
+    guide = Guide(stop, top_pace, :pass)
     while not is_at(visitor, stop) and route.size < most_ticks {
       controls = guide.controls(visitor)
       route.push(controls)

@@ -31,7 +31,7 @@ test "an errand isn't offered away from its giver" {
 test "an errand isn't offered to someone who's tearing past in the wrong direction" {
   var visitor = Walker()
   _ = lead(edit visitor, Vector(0.0, 150.0))
-  south = Guide(Vector(0.0, 0.0), top_pace, false)
+  south = Guide(Vector(0.0, 0.0), top_pace, :pass)
   while not is_at(visitor, Errand.moonflower.start()) { visitor.step(south.controls(visitor)) }
   expect Offer.find(:moonflower, visitor) is none
 }

@@ -1,6 +1,8 @@
 // The visitor's walk, and who's steering it.
+import ./errands { Run }
 import ./eye { Eye, Pose }
-import ./guide { Guide }
+import ./guide { Ending, Guide }
+import ./offers { Offer }
 import ./town
 import ./vector { Vector }
 import ./walker { Controls, Pace, Turn, Walker, top_pace }
@@ -10,7 +12,7 @@ pub type Throttle = faster | steady | slower
 // What she's doing with the controls during one tick.
 pub data Input { throttle: Throttle = :steady, turn: Turn = 0 }
 
-type Pilot = herself | guide(Guide)
+type Pilot = herself | guide(Guide) | route(controls: List<Controls>, next: Size)
 
 const guided_pace = 16_000
 const half_turn = walker.full_turn / 2
@@ -23,6 +25,9 @@ pub type Outing {
   // She keeps to this pace until it's changed.
   pub readonly pace: Pace = 0,
   pub readonly is_looking_back: Bool = false,
+  // The errand that she's on, or has just finished.
+  pub readonly run: Run? = none,
+  pub readonly is_demonstration: Bool = false,
   glance: Int = 0,
   pilot: Pilot = :herself,
 }
@@ -38,33 +43,76 @@ pub fn Outing.destination(self) -> Vector? {
 }
 
 pub fn Outing.set_pace(edit self, pace: Pace) {
-  @pilot = :herself
+  @hand_to(:herself)
   @pace = pace
 }
 
 pub fn Outing.turn_head(edit self) { @is_looking_back = not @is_looking_back }
 
 // Has the guide take her as near to a spot as there's room to stand.
-pub fn Outing.walk_to(edit self, spot: Vector) {
-  @pilot = :guide(Guide(town.nearest_clearing(spot), guided_pace, true))
+pub fn Outing.walk_to(edit self, spot: Vector, ending: Ending = :stop) {
+  @hand_to(:guide(Guide(town.nearest_clearing(spot), guided_pace, ending)))
   @is_looking_back = false
 }
+
+// A demonstration ends if it's interrupted, since she'd no longer be on the checked route.
+fn Outing.hand_to(edit self, take pilot: Pilot) {
+  if @pilot is :route(_, _) { @run = none }
+  @pilot = pilot
+}
+
+// Starts an errand. In a demonstration, she's walked along the checked route.
+pub fn Outing.accept(edit self, offer: Offer, is_demonstration: Bool) {
+  // A route was only checked from one place, moment and speed, so the offer is good for no other.
+  claim if offer.start != old @walker {
+    identical(self, old self)
+  } else {
+    @run == Run(offer.errand, offer.start) and @walker == offer.start
+  }
+
+  if offer.start != @walker { return }
+  @pilot = if is_demonstration { :route(offer.route, 0) } else { :herself }
+  @run = Run(offer.errand, @walker)
+  @is_demonstration = is_demonstration
+  @is_looking_back = false
+}
+
+pub fn Outing.drop_errand(edit self) {
+  if @pilot is :route(_, _) { @set_pace(0) }
+  @run = none
+}
+
+pub fn Outing.is_on_errand(self) -> Bool { @run?.outcome == :under_way }
 
 pub fn Outing.tick(edit self, input: Input) {
   turn = if @is_looking_back { glance_step } else { -glance_step }
   @glance = (@glance + turn).clamp(0, half_turn)
 
   // Any touch of the controls takes them back.
-  if input != Input {} { @pilot = :herself }
+  if input != Input {} { @hand_to(:herself) }
   @walker.step(@controls(input))
 
   // When a key is let go, or she takes over, she holds the speed that she has reached.
   if input.throttle != :steady or @pilot is not :herself { @pace = @walker.pace }
   if @pilot is :guide(guide) and guide.has_arrived(@walker) { @pilot = :herself }
+  if edit @pilot is :route(_, next) { next += 1 }
+  if @is_on_errand() { @judge_errand() }
+}
+
+fn Outing.judge_errand(edit self) {
+  var run = @run else return
+  run.observe(@walker)
+  if run.outcome != :under_way {
+    @pilot = :herself
+    @pace = 0
+  }
+
+  @run = run
 }
 
 fn Outing.controls(self, input: Input) -> Controls {
   if @pilot is :guide(guide) { return guide.controls(@walker) }
+  if @pilot is :route(controls, next) { return controls[next] }
   pace = match input.throttle {
     :faster => top_pace
     :steady => @pace

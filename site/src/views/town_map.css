@@ -10,6 +10,8 @@ figcaption { margin: 0.2rem 0 0; color: var(--dim); font-size: 0.68rem; text-ali
 .gate { fill: #b99f86 }
 .wheel { fill: none; stroke: #f4e4f0; stroke-width: 1; stroke-dasharray: 2 1 }
 .poster { fill: #0b0a1c; stroke: var(--watch); stroke-width: 0.8 }
+.giver { fill: #ff7ab8; stroke: var(--night); stroke-width: 0.8 }
+.goal { fill: rgb(125 255 200 / 0.45); stroke: #7dffc8; stroke-width: 1.2 }
 .destination { fill: none; stroke: white; stroke-width: 1.2 }
 #you { fill: white; stroke: var(--night); stroke-width: 1; stroke-linejoin: round }
 

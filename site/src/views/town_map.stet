@@ -1,4 +1,5 @@
 // A plan of the town, with north at the top. A click on it has the guide walk her there.
+import ../rules/errands { Errand }
 import ../rules/posters { Poster }
 import ../rules/rides
 import ../rules/town { Plot }
@@ -32,6 +33,9 @@ pub view TownMap() {
       if stroll.outing.destination() is some(goal) {
         <circle class="destination" cx={goal.x} cy={-goal.y} r="3"/>
       }
+      if stroll.outing.run?.next_stop() is some(stop) {
+        <circle class="goal" cx={stop.x} cy={-stop.y} r={errands.reach}/>
+      }
       <path
         id="you"
         d="M 0 -6 L 4.2 4.5 L 0 2.2 L -4.2 4.5 Z"
@@ -51,6 +55,11 @@ view Streets() {
   <Area plot={town.fountain} class="water"/>
   <Area plot={town.gate} class="gate"/>
   <circle class="wheel" cx={rides.hub.x} cy={3.0 - rides.hub.y} r="5"/>
+  for errand in Errand.all {
+    <circle class="giver" cx={errand.start().x} cy={-errand.start().y} r="3.2">
+      <title>"Errand"</title>
+    </circle>
+  }
   for poster in Poster.all {
     <rect class="poster" x={poster.x - 4.0} y={-poster.y - 1.5} width="8" height="3">
       <title>"Poster"</title>

@@ -1,0 +1,21 @@
+h2 { margin: 0; font-size: 1.1rem }
+.arrived { color: #7dffc8 }
+.late_by_watch, .late_in_town { color: #ffa6a6 }
+
+.watch, .town {
+  position: relative;
+  display: flex;
+  justify-content: space-between;
+  padding-bottom: 0.15rem;
+  border-bottom: 4px solid rgb(255 255 255 / 0.14);
+  font-variant-numeric: tabular-nums;
+}
+
+.watch { color: var(--watch) }
+.town { color: var(--town) }
+i { position: absolute; top: 100%; left: 0; height: 4px; background: currentColor }
+
+footer { display: flex; justify-content: end; gap: 0.4rem }
+kbd { padding: 0 0.4em; border: 1px solid; background: none; color: inherit; box-shadow: none }
+
+@media (hover: none) { kbd { display: none } }

@@ -1,0 +1,62 @@
+import test_tabs { css, role, wait }
+import ../helpers { hold, open_town, spot_on_map, talk_to_florist, text_of }
+
+with test_tabs
+
+const status = "#errand [role=status]"
+
+test "the offer gives both deadlines, and time stands still while she thinks" {
+  set_time_limit(120s)
+  tab = open_town()
+  tab.press("e")
+  expect tab.count(role(:dialog)) == 0
+  talk_to_florist(tab)
+  expect text_of(tab, "dialog dd b") == "11 s | 32 s"
+  before = text_of(tab, "#watch, #town-time")
+  wait(3s)
+  expect text_of(tab, "#watch, #town-time") == before
+  tab.press("escape")
+  wait(1s)
+  expect text_of(tab, "#watch, #town-time") != before and tab.count(css("#errand")) == 0
+}
+
+test "holding the up arrow gets the moonflower there in time" {
+  set_time_limit(120s)
+  tab = open_town()
+  talk_to_florist(tab)
+  tab.press("enter")
+  expect text_of(tab, "#errand b") == "0.0 s of 11 | 0.0 s of 32"
+  expect tab.count(css(".goal")) == 1 and not tab.is_visible("Talk to the florist")
+  expect text_of(tab, "#pin") == "{(160.0 - spot_on_map(tab).1).to_fixed(0)} m"
+  hold(tab, "up", 7s)
+  expect text_of(tab, status) == "It's planted just in time. Watch it grow!"
+  expect tab.count(css(".goal")) == 0
+}
+
+test "dawdling loses the errand, and she can ask for it again" {
+  set_time_limit(120s)
+  tab = open_town()
+  talk_to_florist(tab)
+  tab.click("Take the errand")
+  wait(11400ms)
+  expect text_of(tab, status).starts_with("Too late: the bud opens in your hand.")
+  expect text_of(tab, "#errand b") == "over 11 s | 11.0 s of 32"
+  tab.press("e")
+  tab.click("Take the errand")
+  expect text_of(tab, "#errand b") == "0.0 s of 11 | 0.0 s of 32"
+  tab.click("Give up")
+  expect tab.count(css("#errand")) == 0
+}
+
+test "the route that she's shown takes the times that the offer gave" {
+  set_time_limit(120s)
+  tab = open_town()
+  talk_to_florist(tab)
+  promise = text_of(tab, "#checked")
+  tab.click("Show me the route")
+  wait(8s)
+  expect text_of(tab, status) == "That's the way. Now try it yourself."
+  times = tab.texts(css("#errand b"))
+  (watch, town) = (times[0].replace(" of 11", ""), times[1].replace(" of 32", ""))
+  expect promise.ends_with("takes {watch} on your watch, and {town} in town.")
+}

@@ -1,0 +1,53 @@
+// A word with someone who has an errand.
+import widgets/dialog
+import ../rules/dial { in_seconds }
+import ../rules/errands { Errand }
+import ../rules/offers { Offer }
+import ../stroll
+import ./stories { story_of }
+
+pub view Talk(errand: Errand, offer: Offer?) {
+  live story = story_of(errand)
+
+  <dialog.Dialog class="talk" aria-label={@story.title} on.close={stroll.close()}>
+    <span class="caption">"A word with {@story.giver}"</span>
+    <h2>{@story.title}</h2>
+    if offer is some(checked) {
+      <Terms offer={checked}/>
+    } else {
+      <p class="plea">"“Not at that speed, and in that direction. You'd never be in time.”"</p>
+      <p class="muted">"No route was found that meets both deadlines. Stop here, and ask again."</p>
+      <footer>
+        <button on.click={stroll.close()}>"Not now"</button>
+        <button class="primary" autofocus on.click={stroll.visit_giver(errand)}>"Stop here"</button>
+      </footer>
+    }
+  </dialog.Dialog>
+}
+
+view Terms(offer: Offer) {
+  live story = story_of(offer.errand)
+  live rehearsal = offer.rehearsal()
+
+  <p class="plea">"“{@story.plea}”"</p>
+  <dl>
+    <div class="watch">
+      <dt class="caption">"On your watch"</dt>
+      <dd><b>"{offer.errand.watch_deadline} s"</b>" until {@story.on_watch}"</dd>
+    </div>
+    <div class="town">
+      <dt class="caption">"In town"</dt>
+      <dd><b>"{offer.errand.town_deadline} s"</b>" until {@story.in_town}"</dd>
+    </div>
+  </dl>
+  <p id="checked" class="muted">
+    "It can be done. A route from where you stand takes {in_seconds(@rehearsal.watch_taken())} on your watch, and {in_seconds(@rehearsal.town_taken())} in town."
+  </p>
+  <footer>
+    <button class="ghost" on.click={stroll.close()}>"Not now"</button>
+    <button on.click={stroll.accept(offer, true)}>"Show me the route"</button>
+    <button class="primary" autofocus on.click={stroll.accept(offer, false)}>
+      "Take the errand"
+    </button>
+  </footer>
+}
