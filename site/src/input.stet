@@ -28,7 +28,7 @@ var turn_owed = 0
 pub fn press_key(event: KeyEvent) {
   if event.ctrl or event.meta or event.alt or motion_of(event.code) is none { return }
   event.prevent_default()
-  @held_keys.add(event.code)
+  if not event.repeat { @held_keys.add(event.code) }
 }
 
 pub fn release_key(event: KeyEvent) { _ = @held_keys.swap_remove(event.code) }

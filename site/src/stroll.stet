@@ -39,7 +39,11 @@ pub fn advance(milliseconds: F64) {
   @spare_time += (milliseconds * 1000.0).round().to_int_clamped(0, longest_frame)
   while @spare_time >= tick {
     @spare_time -= tick
+    was_on_errand = @outing.is_on_errand()
     @outing.tick(input.next())
+
+    // A key that's still down at the finish would carry her past the sight.
+    if was_on_errand and @outing.run?.outcome == :arrived { input.let_go() }
   }
 }
 

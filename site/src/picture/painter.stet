@@ -9,7 +9,7 @@ import ./shapes { Prop }
 import ./sky
 
 // Fills the canvas, which may have more pixels than the lens does.
-pub fn paint(canvas: HTMLCanvasElement, lens: Lens, scenery: Scenery) {
+pub fn paint(canvas: HTMLCanvasElement, lens: Lens, scenery: Scenery, sights: [Prop]) {
   pen = canvas.get_context("2d", alpha: false) else return
   pen.reset_transform()
   pen.scale(F64(canvas.width) / lens.width, F64(canvas.height) / lens.height)
@@ -24,7 +24,7 @@ pub fn paint(canvas: HTMLCanvasElement, lens: Lens, scenery: Scenery) {
   brush.load(ground.road, 1.0, Area { ..brush.whole_screen(), top: lens.horizon })
   pen.fill_rect(0, lens.horizon - 1.0, lens.width, lens.height)
   for prop in scenery.ground { paint_prop(brush, prop) }
-  for prop in scenery.in_view(lens) { paint_prop(brush, prop) }
+  for prop in scenery.in_view(lens, sights) { paint_prop(brush, prop) }
 }
 
 fn paint_prop(brush: Brush, prop: Prop) {

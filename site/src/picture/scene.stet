@@ -33,8 +33,8 @@ pub fn Scenery.new() -> Scenery {
 
 // The props in view, farthest first. Speed changes where things show but not what hides what, so
 // this is the same order as at rest.
-pub fn Scenery.in_view(self, lens: Lens) -> List<Frozen<Prop>> {
-  var props = @standing + changing(lens.eye).map(prop => Frozen.of(prop))
+pub fn Scenery.in_view(self, lens: Lens, sights: [Prop]) -> List<Frozen<Prop>> {
+  var props = @standing + (changing(lens.eye) + sights).map(prop => Frozen.of(prop))
   props.retain(prop => lens.may_show(prop.center, prop.radius))
   props.sort_by(prop => -(prop.center - lens.eye.position).on_ground().length())
   props

@@ -38,6 +38,21 @@ pub table Errand.stops(self) -> List<Vector> {
   :twin       => [Vector(0.0, 2.0), Vector(-14.0, 84.0)]
 }
 
+// What there is to see once it's done, and where she's taken to see it from.
+pub table Errand.sight(self) -> Vector {
+  :moonflower => Vector(0.0, 172.9, 4.0)
+  :ice        => Vector(22.0, 84.0, 3.0)
+  :taper      => Vector(72.0, 88.0, 13.0)
+  :twin       => Vector(-27.0, 80.0, 8.0)
+}
+
+pub table Errand.viewpoint(self) -> Vector {
+  :moonflower => Vector(0.0, 159.0)
+  :ice        => Vector(13.0, 79.0)
+  :taper      => Vector(45.0, 90.0)
+  :twin       => Vector(-3.0, 89.0)
+}
+
 // She's at a place when she's within this many meters of it, which takes in a street's width.
 pub const reach = 6.5
 

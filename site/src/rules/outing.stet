@@ -1,5 +1,5 @@
 // The visitor's walk, and who's steering it.
-import ./errands { Run }
+import ./errands { Errand, Run }
 import ./eye { Eye, Pose }
 import ./guide { Ending, Guide }
 import ./offers { Offer }
@@ -28,6 +28,8 @@ pub type Outing {
   // The errand that she's on, or has just finished.
   pub readonly run: Run? = none,
   pub readonly is_demonstration: Bool = false,
+  // The town time, in seconds, at which she first did each errand.
+  pub readonly sights_begun: Map<Errand, F64> = Map(),
   glance: Int = 0,
   pilot: Pilot = :herself,
 }
@@ -102,12 +104,14 @@ pub fn Outing.tick(edit self, input: Input) {
 fn Outing.judge_errand(edit self) {
   var run = @run else return
   run.observe(@walker)
-  if run.outcome != :under_way {
-    @pilot = :herself
-    @pace = 0
-  }
-
   @run = run
+  if run.outcome == :under_way { return }
+  @pilot = :herself
+  @pace = 0
+  if run.outcome == :arrived and not @is_demonstration {
+    _ = @sights_begun.get_or_insert(run.errand, @eye().seconds)
+    @walk_to(run.errand.viewpoint(), ending: :face(run.errand.sight()))
+  }
 }
 
 fn Outing.controls(self, input: Input) -> Controls {

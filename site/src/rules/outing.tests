@@ -1,5 +1,3 @@
-import ./errands { Errand }
-
 pub fn pass(edit outing: Outing, seconds: Int, input: Input = Input {}) {
   for _ in 0..seconds * 250 { outing.tick(input) }
 }
@@ -24,6 +22,7 @@ test "a demonstration goes exactly as its rehearsal did" {
     outing.accept(offer, true)
     pass(edit outing, 25)
     expect outing.run == offer.rehearsal() and outing.walker.pace == 0
+    expect outing.sights_begun.is_empty()
   }
 }
 
@@ -54,4 +53,24 @@ test "looking back turns her view, and not her path" {
   outing.turn_head()
   pass(edit outing, 2, input: Input { throttle: :faster })
   expect outing.eye().forward.y.is_near(-1.0, 1e-9) and outing.walker.spot().y > 28.0
+}
+
+test "an errand that she runs herself opens its sight, and she's turned to see it" {
+  for errand in Errand.all {
+    var outing = at_doorstep(errand)
+    outing.accept(offer_to(outing, errand), false)
+    for stop in errand.stops() {
+      guide = Guide(stop, top_pace, :pass)
+      while outing.run?.next_stop() == stop {
+        controls = guide.controls(outing.walker)
+        outing.set_pace(controls.pace)
+        outing.tick(Input { turn: controls.turn })
+      }
+    }
+
+    pass(edit outing, 15)
+    expect outing.sights_begun.keys() == [errand] and outing.destination() is none
+    expect outing.eye().forward.dot((errand.sight().on_ground() - outing.walker.spot()).unit())
+      > 0.999
+  }
 }

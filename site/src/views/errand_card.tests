@@ -28,9 +28,17 @@ test "holding the up arrow gets the moonflower there in time" {
   expect text_of(tab, "#errand b") == "0.0 s of 11 | 0.0 s of 32"
   expect tab.count(css(".goal")) == 1 and not tab.is_visible("Talk to the florist")
   expect text_of(tab, "#pin") == "{(160.0 - spot_on_map(tab).1).to_fixed(0)} m"
-  hold(tab, "up", 7s)
+  tab.key_down("up")
+  wait(7s)
   expect text_of(tab, status) == "It's planted just in time. Watch it grow!"
   expect tab.count(css(".goal")) == 0
+
+  // She's brought to rest before the flower, though the key is still down.
+  tab.key_repeat("up")
+  wait(14s)
+  expect text_of(tab, "#speed") == "0.0%" and (spot_on_map(tab).1 - 159.0).abs() < 1.1
+  petal = tab.color_at(css("#street"), 500.0, 250.0)
+  expect min(petal.r, min(petal.g, petal.b)) > 230
 }
 
 test "dawdling loses the errand, and she can ask for it again" {

@@ -39,7 +39,7 @@ pub fn story_of(errand: Errand) -> Story {
       on_watch: "the taper burns out",
       in_town: "the tide soaks the fuses",
       stops: ["the Quay"],
-      ending: "The fuse catches. Look out over the water!",
+      ending: "The fuse catches. Look over the water: the light is on its way.",
     }
     :twin => Story {
       title: "The twin's wager",

@@ -3,6 +3,7 @@ import browser
 import ../input
 import ../picture/painter
 import ../picture/scene { Scenery }
+import ../picture/sights
 import ../stroll
 
 pub view Street() {
@@ -23,7 +24,12 @@ fn animate(canvas: HTMLCanvasElement) {
   var last_frame = await Window.next_frame()
   loop {
     fit_to_window(canvas)
-    painter.paint(canvas, stroll.lens, scenery)
+    painter.paint(
+      canvas,
+      stroll.lens,
+      scenery,
+      sights.all(stroll.outing.sights_begun, stroll.lens.eye),
+    )
     now = await Window.next_frame()
     stroll.advance(now - last_frame)
     last_frame = now
