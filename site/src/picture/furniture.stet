@@ -97,8 +97,7 @@ fn lantern_poles() -> List<Prop> {
 }
 
 pub fn lantern_strings(eye: Eye) -> List<Prop> {
-  spans = lanterns.poles[..lanterns.poles.size - 1]
-  lanterns.rows.flat_map(x => spans.map(pole => lantern_string(x, pole, eye)))
+  lanterns.rows.flat_map(x => lanterns.spans.map(pole => lantern_string(x, pole, eye)))
 }
 
 fn lantern_string(x: F64, pole: F64, eye: Eye) -> Prop {

@@ -20,6 +20,9 @@ pub fn after(x: F64, pole: F64) -> List<Vector> {
   List.filled_by(5, i => on_string(x, pole, (F64(i) + 0.5) / 5.0) - Vector { z: 0.3 })
 }
 
+pub const spans = poles[..poles.size - 1].list()
+pub const all = rows.flat_map(x => spans.flat_map(pole => after(x, pole)))
+
 // The color that a lantern had when the light that she sees left it.
 pub fn color_seen(lantern: Vector, eye: Eye) -> Color {
   changes = (eye.time_seen(lantern) / seconds_a_color).floor().to_int_clamped()
