@@ -21,8 +21,18 @@ main { position: fixed; inset: 0; color: var(--cream) }
 #street { position: absolute; inset: 0; width: 100%; height: 100%; touch-action: none; cursor: grab }
 #street:active { cursor: grabbing }
 
-main > header { position: absolute; top: var(--edge); left: var(--edge) }
-h1 { margin: 0; font-size: 1.35rem; text-shadow: 0 1px 8px var(--night) }
+main > header {
+  position: absolute;
+  inset: var(--edge) var(--edge) auto;
+  display: flex;
+  align-items: center;
+  gap: 0.4rem;
+  pointer-events: none;
+}
+
+main > header button { pointer-events: auto; white-space: nowrap }
+#finds { color: var(--watch); font-variant-numeric: tabular-nums }
+h1 { margin: 0 auto 0 0; font-size: 1.35rem; text-shadow: 0 1px 8px var(--night) }
 
 .glass {
   background: rgb(21 19 46 / 0.88);
@@ -35,7 +45,7 @@ h1 { margin: 0; font-size: 1.35rem; text-shadow: 0 1px 8px var(--night) }
 
 .cards {
   position: absolute;
-  top: calc(var(--edge) + 2.6rem);
+  top: calc(var(--edge) + 2.9rem);
   left: var(--edge);
   display: grid;
   gap: 0.5rem;
@@ -46,3 +56,6 @@ h1 { margin: 0; font-size: 1.35rem; text-shadow: 0 1px 8px var(--night) }
 .panel p { margin: 0 }
 
 dialog { background: #1c1a3c; color: var(--cream) }
+
+.toasts { --toasts-inset: auto var(--edge) 8rem auto }
+.toast { background: #1c1a3c; color: var(--cream) }

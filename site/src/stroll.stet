@@ -1,5 +1,7 @@
 // The state of the stroll, which each frame moves on.
 import ./input
+import ./journal
+import ./picture/scene { Scenery }
 import ./rules/lens { Lens }
 import ./rules/errands { Errand }
 import ./rules/offers { Offer }
@@ -10,8 +12,11 @@ import ./rules/walker { Pace }
 
 pub var outing = Outing()
 
+// It never changes, but as a constant it would be built into the page, and make that far larger.
+pub var scenery = Scenery()
+
 // Both clocks stop for as long as one of these covers the town.
-pub type Overlay = talk(Errand, Offer?)
+pub type Overlay = talk(Errand, Offer?) | logbook
 
 pub var overlay: Overlay? = none
 
@@ -41,10 +46,26 @@ pub fn advance(milliseconds: F64) {
     @spare_time -= tick
     was_on_errand = @outing.is_on_errand()
     @outing.tick(input.next())
-
-    // A key that's still down at the finish would carry her past the sight.
-    if was_on_errand and @outing.run?.outcome == :arrived { input.let_go() }
+    if was_on_errand and @outing.run is some(run) and run.outcome == :arrived { finish(run.errand) }
   }
+
+  journal.look_around(@lens, @outing.walker)
+}
+
+fn finish(errand: Errand) {
+  // A key that's still down at the finish would carry her past the sight.
+  input.let_go()
+  if not @outing.is_demonstration { journal.note_sight(errand, @lens.eye.pose) }
+}
+
+// The sights that she earned on an earlier visit began long ago.
+pub fn sights_begun() -> Map<Errand, F64> {
+  var begun = @outing.sights_begun
+  for errand in Errand.all {
+    if journal.book.has(:sight(errand)) { _ = begun.get_or_insert(errand, -600.0) }
+  }
+
+  begun
 }
 
 pub fn set_pace(pace: Pace) { @outing.set_pace(pace) }
@@ -73,8 +94,11 @@ pub fn accept(offer: Offer, is_demonstration: Bool) {
 
 pub fn drop_errand() { @outing.drop_errand() }
 
-pub fn visit_giver(errand: Errand) {
+// Leaves any errand, and has the guide take her to a spot and turn her toward something.
+pub fn visit(spot: Vector, target: Vector) {
   @outing.drop_errand()
-  @outing.walk_to(errand.doorstep(), ending: :face(errand.start()))
+  @outing.walk_to(spot, ending: :face(target))
   close()
 }
+
+pub fn visit_giver(errand: Errand) { visit(errand.doorstep(), errand.start()) }

@@ -20,6 +20,16 @@ pub fn Pose.of(visitor: Walker, glance: Int = 0) -> Pose {
   }
 }
 
+pub fn Pose.standing(spot: Vector, looking_at: Vector, seconds: Int) -> Pose {
+  Pose {
+    point: Point { ..town.point_at(spot), z: walker.eye_height },
+    town_time: seconds * million,
+    stride: Stride {},
+    facing: ((looking_at - spot).bearing().to_degrees() * 1000.0).to_int_clamped()
+      .floor_mod(walker.full_turn),
+  }
+}
+
 // A pose in the units that optics wants. `velocity` is a fraction of light speed, and `gamma` is
 // its Lorentz factor.
 pub type Eye {

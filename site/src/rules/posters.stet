@@ -10,7 +10,7 @@ pub table Poster | place: Str | ink: F64 | x: F64 | y: F64 | width: F64 | top_li
     | bottom_line: Str {
   welcome  | "High Street" | 900.0  | -3.5  | 48.0  | 4.6  | "WELCOME,"  | "WALKER!"
   hurry    | "West Lane"   | 1600.0 | -44.0 | 118.0 | 9.0  | "HURRY AND" | "STAY YOUNG"
-  limit    | "the Quay"    | 3000.0 | 44.0  | 124.0 | 11.0 | "LIGHT"     | "STILL WINS"
+  limit    | "Quay"        | 3000.0 | 44.0  | 124.0 | 11.0 | "LIGHT"     | "STILL WINS"
   farewell | "North End"   | 250.0  | 0.0   | 130.0 | 7.0  | "MISS YOU"  | "ALREADY"
 }
 
@@ -23,6 +23,15 @@ pub fn Poster.height(self) -> F64 { @width / 2.0 }
 pub fn Poster.center(self) -> Vector { Vector(@x, @y, @bottom() + @height() / 2.0) }
 pub fn Poster.words(self) -> Text { "{@top_line} {@bottom_line}" }
 pub fn Poster.is_infrared(self) -> Bool { @ink > red_limit }
+
+// A spot to the south, with room to get up to speed.
+pub fn Poster.run_up(self) -> Vector {
+  if self == :welcome {
+    Vector(0.0, 24.0)
+  } else {
+    Vector(@x, @y - if @is_infrared() { 48.0 } else { 20.0 })
+  }
+}
 
 // The wavelength at which the ink's light reaches her.
 pub fn Poster.wavelength_seen(self, eye: Eye) -> F64 { @ink / eye.see(@center()).doppler }

@@ -129,3 +129,8 @@ pub fn Stride.thousandths_of_light(self) -> Int {
 
   1000 * @squared_length().isqrt() / (light_speed * @town_time())
 }
+
+pub fn Stride.as_percent(self) -> Text {
+  thousandths = @thousandths_of_light()
+  "{thousandths / 10}.{thousandths % 10}%"
+}

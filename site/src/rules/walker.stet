@@ -23,7 +23,7 @@ const speeding_up = 24
 const slowing_down = 60
 const pulling_up = 200
 
-const eye_height = 1_700_000
+pub const eye_height = 1_700_000
 
 pub type Walker {
   pub readonly eye: Point,

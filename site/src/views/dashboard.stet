@@ -23,8 +23,7 @@ pub view Dashboard() {
 }
 
 view Speed() {
-  live thousandths = stroll.outing.walker.stride.thousandths_of_light()
-  live speed = "{@thousandths / 10}.{@thousandths % 10}%"
+  live speed = stroll.outing.walker.stride.as_percent()
 
   <div class="speed">
     <button class="small" data-tip="Space" on.click={stroll.set_pace(0)}>

@@ -39,6 +39,9 @@ test "holding the up arrow gets the moonflower there in time" {
   expect text_of(tab, "#speed") == "0.0%" and (spot_on_map(tab).1 - 159.0).abs() < 1.1
   petal = tab.color_at(css("#street"), 500.0, 250.0)
   expect min(petal.r, min(petal.g, petal.b)) > 230
+  tab.reload()
+  tab.press("l")
+  expect tab.texts(role(:tab))[2] == "Sights 1/4"
 }
 
 test "dawdling loses the errand, and she can ask for it again" {
@@ -67,4 +70,8 @@ test "the route that she's shown takes the times that the offer gave" {
   times = tab.texts(css("#errand b"))
   (watch, town) = (times[0].replace(" of 11", ""), times[1].replace(" of 32", ""))
   expect promise.ends_with("takes {watch} on your watch, and {town} in town.")
+
+  // Watching doesn't earn the sight.
+  tab.press("l")
+  expect tab.texts(role(:tab))[2] == "Sights 0/4"
 }

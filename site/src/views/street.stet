@@ -2,7 +2,6 @@
 import browser
 import ../input
 import ../picture/painter
-import ../picture/scene { Scenery }
 import ../picture/sights
 import ../stroll
 
@@ -20,15 +19,14 @@ pub view Street() {
 }
 
 fn animate(canvas: HTMLCanvasElement) {
-  scenery = Scenery()
   var last_frame = await Window.next_frame()
   loop {
     fit_to_window(canvas)
     painter.paint(
       canvas,
       stroll.lens,
-      scenery,
-      sights.all(stroll.outing.sights_begun, stroll.lens.eye),
+      stroll.scenery,
+      sights.all(stroll.sights_begun(), stroll.lens.eye),
     )
     now = await Window.next_frame()
     stroll.advance(now - last_frame)

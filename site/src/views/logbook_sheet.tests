@@ -1,0 +1,93 @@
+import test_tabs { BrowserTab, css, in_row, role, wait }
+import ../helpers { open_town, spot_on_map, text_of }
+
+with test_tabs
+
+// At 46% of light speed she catches the blueshift and reads the first poster, and nothing else.
+fn walk_briskly(tab: BrowserTab) {
+  tab.type("Pace", "5000")
+  wait(3s)
+}
+
+test "an empty logbook has hints, and no explanations" {
+  tab = open_town()
+  tab.press("l")
+  expect tab.texts(role(:tab)) == ["Effects 0/14", "Posters 0/4", "Sights 0/4"]
+  expect tab.count(css("article .hint")) == 14 and tab.count(css("article canvas")) == 0
+  expect tab.is_disabled("Erase the logbook")
+  tab.click("Posters 0/4")
+  expect tab.texts(css("article .hint"))[2..] == [
+    "Walk toward it at 90% to 96% of light speed.",
+    "Pass under it and look back, at 44% to 77% of light speed.",
+  ]
+}
+
+test "what she catches is announced once, explained, and kept after a reload" {
+  tab = open_town()
+  walk_briskly(tab)
+  expect tab.count(css(".toast"), showing: "Blueshift") == 1 and text_of(tab, "#finds") == "2/22"
+  tab.reload()
+  tab.press("l")
+  expect tab.texts(role(:tab)) == ["Effects 1/14", "Posters 1/4", "Sights 0/4"]
+  expect tab.has_text(css("article"), "This is the Doppler effect.")
+
+  // She passes 25% in the third frame, by when her rapidity is 0.36.
+  expect text_of(tab, "article small") == "At 34.5% of light speed, 6:00:01 town time"
+  sky = tab.color_at(css("article canvas"), 160.0, 3.0)
+  expect sky.a == 255 and sky.r + sky.g + sky.b > 60
+  tab.click("Posters 1/4")
+  expect text_of(tab, ".frame.poster") == "WELCOME, WALKER!"
+}
+
+test "the logbook is erased only if she says so" {
+  tab = open_town()
+  walk_briskly(tab)
+  tab.press("l")
+  tab.click("Erase the logbook")
+  tab.click("Cancel")
+  expect text_of(tab, "#finds") == "2/22"
+  tab.click("Erase the logbook")
+  tab.click("Erase")
+  expect text_of(tab, "#finds") == "0/22" and tab.count(css("article canvas")) == 0
+}
+
+test "a hint's button walks her to where it can be followed" {
+  set_time_limit(120s)
+  tab = open_town()
+  tab.press("l")
+  tab.click(in_row("The wave of lanterns", "Walk me there"))
+  wait(8s)
+  expect (spot_on_map(tab).1 - 60.0).abs() < 1.1 and text_of(tab, "#speed") == "0.0%"
+  expect test_tabs.becomes_true(
+    12s,
+    () => tab.count(css(".toast"), showing: "The wave of lanterns") == 1,
+  )
+}
+
+test "a key that's held as the logbook opens isn't stuck when it closes" {
+  tab = open_town()
+  tab.key_down("up")
+  wait(1s)
+  tab.press("l")
+  tab.key_up("up")
+  tab.click("Close the logbook")
+  wait(2s)
+  expect text_of(tab, "#speed") == "53.7%"
+}
+
+test "a saved logbook that can't be read gives an empty one" {
+  tab = open_town()
+  tab.store(:local, "logbook", `{"entries":[{"find":"dragon"}]}`)
+  tab.reload()
+  expect text_of(tab, "#finds") == "0/22"
+  walk_briskly(tab)
+  expect text_of(tab, "#finds") == "2/22"
+}
+
+test "with no room to save, a find is still announced just once" {
+  tab = open_town()
+  tab.set_storage_full(true)
+  walk_briskly(tab)
+  expect tab.count(css(".toast"), showing: "Poster read") == 1
+  expect tab.count(css(".toast"), showing: "Blueshift") == 1
+}
