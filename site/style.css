@@ -1,6 +1,6 @@
 @import "stet/look";
 
-@palette { color: #f2b84b; gray: cool }
+@palette { color: #f2b84b; gray: neutral }
 
 :root {
   --radius: 10px;
@@ -56,6 +56,30 @@ h1 { margin: 0 auto 0 0; font-size: 1.35rem; text-shadow: 0 1px 8px var(--night)
 .panel p { margin: 0 }
 
 dialog { background: #1c1a3c; color: var(--cream) }
+dialog h2 { font-family: var(--font-heading) }
+dialog p { color: inherit }
+button:not(.primary, .danger, .ghost, .glass, [role=tab]) { background: rgb(255 255 255 / 0.12) }
+button:not(.primary, .danger, .ghost, .glass, [role=tab]):is(:hover, [aria-pressed=true]) { background: rgb(255 255 255 / 0.28) }
+kbd:not(.shortcut) { border-color: rgb(255 255 255 / 0.4); background: rgb(255 255 255 / 0.1); color: var(--cream); font-size: 0.9em }
 
 .toasts { --toasts-inset: auto var(--edge) 8rem auto }
 .toast { background: #1c1a3c; color: var(--cream) }
+
+/* News of a find can wait in the logbook, and shouldn't cover a dialog's buttons. */
+:root:has(:modal) .toast[data-kind=success] { display: none }
+
+@media (max-width: 700px), (max-height: 560px) {
+  :root { --edge: 0.5rem }
+  h1 { font-size: 1.05rem; white-space: nowrap }
+  .cards { gap: 0.35rem; width: min(16rem, 100% - 7.7rem) }
+  .panel { gap: 0.3rem; padding: 0.5rem 0.65rem; font-size: 0.8rem }
+
+  /* There's only room for the latest news. */
+  .toast { padding-block: 0.3rem; font-size: 0.8rem }
+  .toast[data-kind=success]:has(~ .toast) { display: none }
+
+  /* The word is still there for a screen reader. */
+  .word { position: absolute; clip-path: inset(50%) }
+}
+
+@media (max-width: 700px) { .toasts { --toasts-inset: auto var(--edge) 11.5rem auto } }

@@ -123,3 +123,39 @@ test "the first poster is blank at rest, reads at a brisk pace, and is blank aga
   wait(1200ms)
   expect text_of(tab, "#poster p") == "Now it's too violet to see. Slow down."
 }
+
+test "the welcome gives way to a hint once she has caught something" {
+  tab = open_town()
+  expect tab.has_text(css("#hint"), "four meters a second")
+  tab.type("Pace", "5000")
+  wait(1s)
+  expect text_of(tab, "#hint p") == "Go faster than 55% of light speed."
+
+  // Doing as it says catches that effect, and brings up the next.
+  tab.type("Pace", "6400")
+  wait(3s)
+  expect text_of(tab, "#hint p") == "Head for a clock at 75% of light speed or more."
+}
+
+test "the help lists the keys, and they do nothing while it's open" {
+  tab = open_town()
+  tab.press("?")
+  expect tab.has_text(css("dialog"), "Look back, or ahead")
+  hold(tab, "up", 1s)
+  tab.press("l")
+  tab.click("Back to the street")
+  wait(1s)
+  expect tab.count(css("dialog")) == 0 and text_of(tab, "#speed") == "0.0%"
+}
+
+test "on a phone, either way up, nothing overlaps or is cut off" {
+  (width, height) = each((360, 700), (780, 360))
+  tab = open_town(width: width, height: height)
+  boxes = tab.bounding_boxes(css("h1, header button, .cards > *, .map, .dashboard"))
+  for i, box in boxes {
+    expect box.x >= 0.0 and box.x + box.width <= F64(width) and box.y + box.height <= F64(height)
+    expect not boxes[..i].any(other => other.overlaps(box))
+  }
+
+  expect not tab.overflows_horizontally(css(".dashboard"))
+}

@@ -16,7 +16,7 @@ pub var outing = Outing()
 pub var scenery = Scenery()
 
 // Both clocks stop for as long as one of these covers the town.
-pub type Overlay = talk(Errand, Offer?) | logbook
+pub type Overlay = talk(Errand, Offer?) | logbook | help
 
 pub var overlay: Overlay? = none
 

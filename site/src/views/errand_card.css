@@ -16,6 +16,6 @@ h2 { margin: 0; font-size: 1.1rem }
 i { position: absolute; top: 100%; left: 0; height: 4px; background: currentColor }
 
 footer { display: flex; justify-content: end; gap: 0.4rem }
-kbd { padding: 0 0.4em; border: 1px solid; background: none; color: inherit; box-shadow: none }
+button kbd { padding: 0 0.4em; border: 1px solid; background: none; color: inherit; box-shadow: none }
 
 @media (hover: none) { kbd { display: none } }

@@ -76,7 +76,7 @@ pub fn explain(effect: Effect) -> Explanation {
       title: "Eyes in the back of your head",
       hint: "Go faster still, and watch the edges of your view.",
       gist: "You've already passed what's at the edges.",
-      why: "You're so fast that you run into light which set out from behind you, and it meets you from the front. The dull red houses at the edges of the picture are at your back.",
+      why: "You're so fast that you run into light which set out from behind you, and it meets you from the front. The houses at the edges of the picture are at your back.",
     }
     :headlight => Explanation {
       title: "The headlight",
