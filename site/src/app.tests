@@ -159,3 +159,16 @@ test "on a phone, either way up, nothing overlaps or is cut off" {
 
   expect not tab.overflows_horizontally(css(".dashboard"))
 }
+
+test "the town is still there after the window is resized behind a dialog" {
+  tab = open_town()
+  tab.press("l")
+  tab.resize(700, 500)
+  wait(600ms)
+  expect tab.color_at(picture, 350.0, 490.0).b > 90
+}
+
+test "nothing that she does at random breaks the page" {
+  set_time_limit(120s)
+  open_town().run_random_steps(40)
+}

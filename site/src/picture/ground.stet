@@ -5,8 +5,8 @@ import ../rules/vector { Vector }
 import ./shapes { Part, Prop, patch }
 import ./tram
 
-pub const road = Color(0x4c4668)
-const flagstone = Color(0x585173)
+pub const road = Color(0x494b68)
+const flagstone = Color(0x555774)
 const sidewalk = Color(0x8b7f9b)
 const grass = Color(0x3f7d5c)
 const terracotta = Color(0xa8675f)

@@ -33,7 +33,7 @@ pub fn pixels(lens: Lens) -> List<u8> {
     y = (F64(row) + 0.5) / F64(rows) * lens.horizon
     for column in 0..columns {
       light = lens.trace((F64(column) + 0.5) / F64(columns) * lens.width, y)
-      seen = color_toward(light.offset.unit()).shifted(light.doppler)
+      seen = color_toward(light.offset.unit()).shifted(light.doppler, hue_change: 0.45)
       for part in [seen.red, seen.green, seen.blue, 1.0] { bytes.push(color.level(part)) }
     }
   }

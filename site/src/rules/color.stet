@@ -30,14 +30,21 @@ const glare = Color { red: 0.03, green: 0.055, blue: 0.09 }
 
 // The color of a painted surface whose light arrives `doppler` times faster than it left. The eye's
 // three bands then pick up parts of the spectrum that lay further toward the infrared.
-pub fn Color.shifted(self, doppler: F64) -> Color {
+// `hue_change` is less for a spectrum that's smoother than paint's, as the sky's is.
+pub fn Color.shifted(self, doppler: F64, hue_change: F64 = 1.0) -> Color {
   shift = doppler.ln()
   bands = shift / band_spacing
-  light = daylight(shift)
+  slid = Color {
+    red: @reflectance(bands + 2.0),
+    green: @reflectance(bands + 1.0),
+    blue: @reflectance(bands),
+  }
+
+  (paint, light) = (@mixed(slid, hue_change), daylight(shift))
   Color {
-    red: @reflectance(bands + 2.0) * light.red,
-    green: @reflectance(bands + 1.0) * light.green,
-    blue: @reflectance(bands) * light.blue,
+    red: paint.red * light.red,
+    green: paint.green * light.green,
+    blue: paint.blue * light.blue,
   } + glare * max(shift, 0.0)
 }
 
@@ -63,7 +70,7 @@ fn Color.reflectance(self, band: F64) -> F64 {
 // Shifted daylight is like that of a hotter or a cooler sun. It's also far brighter ahead and far
 // dimmer behind, which is toned down here so that both can still be seen.
 fn daylight(shift: F64) -> Color {
-  strength = shift / (1.0 + shift.abs())
+  strength = shift / (0.85 + shift.abs())
   if shift >= 0.0 {
     Color { red: 1.0 + 0.05 * strength, green: 1.0 + 0.55 * strength, blue: 1.0 + 1.5 * strength }
   } else {

@@ -94,8 +94,12 @@ pub fn Outing.tick(edit self, input: Input) {
   if input != Input {} { @hand_to(:herself) }
   @walker.step(@controls(input))
 
-  // When a key is let go, or she takes over, she holds the speed that she has reached.
-  if input.throttle != :steady or @pilot is not :herself { @pace = @walker.pace }
+  // When a key is let go, or she takes over, she holds the speed that she has reached. If a wall
+  // has stopped her, she stays stopped while she turns away from it.
+  if input.throttle != :steady or @pilot is not :herself or @walker.pace == 0 {
+    @pace = @walker.pace
+  }
+
   if @pilot is :guide(guide) and guide.has_arrived(@walker) { @pilot = :herself }
   if edit @pilot is :route(_, next) { next += 1 }
   if @is_on_errand() { @judge_errand() }

@@ -74,3 +74,11 @@ test "an errand that she runs herself opens its sight, and she's turned to see i
       > 0.999
   }
 }
+
+test "once a wall has stopped her, turning doesn't send her off again" {
+  var outing = Outing()
+  outing.set_pace(top_pace)
+  pass(edit outing, 15)
+  pass(edit outing, 2, input: Input { turn: 360 })
+  expect outing.pace == 0 and outing.walker.spot().y > 172.0 and outing.walker.heading == 180_000
+}

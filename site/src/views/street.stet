@@ -21,13 +21,16 @@ pub view Street() {
 fn animate(canvas: HTMLCanvasElement) {
   var last_frame = await Window.next_frame()
   loop {
-    fit_to_window(canvas)
-    painter.paint(
-      canvas,
-      stroll.lens,
-      stroll.scenery,
-      sights.all(stroll.sights_begun(), stroll.lens.eye),
-    )
+    // Nothing moves behind a dialog, so the picture only needs painting there if it has been wiped.
+    if fit_to_window(canvas) or stroll.overlay is none {
+      painter.paint(
+        canvas,
+        stroll.lens,
+        stroll.scenery,
+        sights.all(stroll.sights_begun(), stroll.lens.eye),
+      )
+    }
+
     now = await Window.next_frame()
     stroll.advance(now - last_frame)
     last_frame = now
@@ -37,11 +40,13 @@ fn animate(canvas: HTMLCanvasElement) {
 // A picture with more pixels than this costs frames, and looks little better.
 const most_pixels = 3e6
 
-fn fit_to_window(canvas: HTMLCanvasElement) {
+// Returns true if it had to resize the canvas, which wipes it.
+fn fit_to_window(canvas: HTMLCanvasElement) -> Bool {
   (width, height) = (stroll.lens.width, stroll.lens.height)
   density = min(window.device_pixel_ratio, (most_pixels / (width * height)).sqrt())
   size = ((width * density).to_int_clamped(1, 8192), (height * density).to_int_clamped(1, 8192))
-  if size == (canvas.width, canvas.height) { return }
+  if size == (canvas.width, canvas.height) { return false }
   canvas.width = size.0
   canvas.height = size.1
+  true
 }
