@@ -19,8 +19,6 @@ pub fn rehearse(errand: Errand, start: Walker, route: [Controls]) -> Run {
 
   var visitor = start, run = Run(errand, start)
   for controls in route {
-    invariant run.errand == errand and run.start == start
-
     visitor.step(controls)
     run.observe(visitor)
   }

@@ -85,6 +85,8 @@ proof fn dot_is_bounded(x: Int, y: Int, z: Int, u: Int, v: Int, w: Int, m: Int, 
   claim x * u + y * v + z * w <= m * n
 
   (first, second) = (x * x + y * y + z * z, u * u + v * v + w * w)
+
+  // This is Lagrange's identity. The prover can do without it, but it's why the claim is true.
   cross = square(x * v - y * u) + square(y * w - z * v) + square(z * u - x * w)
   prove square(x * u + y * v + z * w) + cross == first * second
   roots_multiply(x * u + y * v + z * w, first, second, m, n)
@@ -96,7 +98,6 @@ proof fn roots_multiply(dot: Int, first: Int, second: Int, m: Int, n: Int) {
   require dot * dot <= first * second
   claim dot <= m * n
 
-  prove first * second <= (m * m) * second
   prove (m * m) * second <= (m * m) * (n * n)
 }
 
