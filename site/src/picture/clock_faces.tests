@@ -21,3 +21,11 @@ test "a clock on a post does too" {
   // Its face is 39.2 meters away, which is 9.8 seconds.
   expect second_hands(on_post(clock, eye_at(Vector(5.0, 4.0), seconds: 55)), clock) == [45]
 }
+
+test "at half a minute past 7:20, the three hands point to 220, 123 and 180 degrees" {
+  parts = clock_face(Wall.facing(Vector {}, south), 1.0, Dial(4_830_000_000))
+  angles = parts[parts.size - 3..].map(
+    hand => hand.center.x.atan2(hand.center.z).to_degrees().floor_mod(360.0).round()
+  )
+  expect angles == [220.0, 123.0, 180.0]
+}

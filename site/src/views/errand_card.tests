@@ -1,5 +1,5 @@
 import test_tabs { css, role, wait }
-import ../helpers { hold, open_town, spot_on_map, talk_to_florist, text_of }
+import ../helpers { hold, open_town, pick_on_map, spot_on_map, talk_to_florist, text_of }
 
 with test_tabs
 
@@ -21,7 +21,7 @@ test "the offer gives both deadlines, and time stands still while she thinks" {
 }
 
 test "holding the up arrow gets the moonflower there in time" {
-  set_time_limit(120s)
+  set_time_limit(240s)
   tab = open_town()
   talk_to_florist(tab)
   tab.press("enter")
@@ -39,7 +39,13 @@ test "holding the up arrow gets the moonflower there in time" {
   expect text_of(tab, "#speed") == "0.0%" and (spot_on_map(tab).1 - 159.0).abs() < 1.1
   petal = tab.color_at(css("#street"), 500.0, 250.0)
   expect min(petal.r, min(petal.g, petal.b)) > 230
+
+  // The flower is still there on her next visit.
   tab.reload()
+  pick_on_map(tab, 0.0, 159.0)
+  wait(18s)
+  again = tab.color_at(css("#street"), 500.0, 250.0)
+  expect min(again.r, min(again.g, again.b)) > 230
   tab.press("l")
   expect tab.texts(role(:tab))[2] == "Sights 1/4"
 }
@@ -74,4 +80,19 @@ test "the route that she's shown takes the times that the offer gave" {
   // Watching doesn't earn the sight.
   tab.press("l")
   expect tab.texts(role(:tab))[2] == "Sights 0/4"
+}
+
+test "the pin marks the goal, and points to it from the edge when she turns away" {
+  set_time_limit(120s)
+  tab = open_town()
+  talk_to_florist(tab)
+  tab.click("Take the errand")
+  expect 470.0 < tab.bounding_box(css("#pin")).x < 500.0
+  expect tab.attribute(css("#pin"), "data-side") == "ahead"
+  hold(tab, "right", 1s)
+  expect tab.bounding_box(css("#pin")).x < 20.0
+    and tab.attribute(css("#pin"), "data-side") == "left"
+  hold(tab, "left", 2s)
+  expect tab.bounding_box(css("#pin")).x > 930.0
+    and tab.attribute(css("#pin"), "data-side") == "right"
 }

@@ -25,3 +25,11 @@ test "a key takes the controls back from the guide, and Stop does too" {
   wait(1s)
   expect tab.count(css(".destination")) == 0 and text_of(tab, "#speed") == "0.0%"
 }
+
+test "the map's arrow turns the way that each key does" {
+  tab = open_town()
+  hold(tab, "right", 1s)
+  expect tab.attribute(css("#you"), "transform")?.ends_with("rotate(90)") == true
+  hold(tab, "a", 2s)
+  expect tab.attribute(css("#you"), "transform")?.ends_with("rotate(270)") == true
+}
