@@ -30,6 +30,6 @@ test "the map's arrow turns the way that each key does" {
   tab = open_town()
   hold(tab, "right", 1s)
   expect tab.attribute(css("#you"), "transform")?.ends_with("rotate(90)") == true
-  hold(tab, "a", 2s)
-  expect tab.attribute(css("#you"), "transform")?.ends_with("rotate(270)") == true
+  hold(tab, "a", 1400ms)
+  expect tab.attribute(css("#you"), "transform")?.ends_with("rotate(324)") == true
 }
