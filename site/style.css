@@ -66,7 +66,7 @@ kbd:not(.shortcut) { border-color: rgb(255 255 255 / 0.4); background: rgb(255 2
 .toast { background: #1c1a3c; color: var(--cream) }
 
 /* News of a find can wait in the logbook, and shouldn't cover a dialog's buttons. */
-:root:has(:modal) .toast[data-kind=success] { display: none }
+.hushed .toast[data-kind=success] { display: none }
 
 @media (max-width: 700px), (max-height: 560px) {
   :root { --edge: 0.5rem }

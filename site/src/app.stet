@@ -48,7 +48,7 @@ view Page() {
       none => {}
     }
     <dialog.ConfirmDialog/>
-    <toasts.ToastList/>
+    <toasts.ToastList class.hushed={stroll.overlay is not none}/>
     <tooltips.Tooltips/>
   </main>
 }

@@ -2,7 +2,6 @@
 import ../rules/color { Color }
 import ../rules/eye { Eye }
 import ../rules/posters { Poster }
-import ../rules/vector { Vector }
 import ./lettering
 import ./shapes { Part, Prop, Wall, face, north, rod, south }
 

@@ -1,4 +1,5 @@
 import ../rules/eye { eye_at }
+import ../rules/vector { Vector }
 
 fn letters_at(stride: Int) -> List<Part> {
   prop = banner(:welcome, eye_at(Vector(0.0, 30.0), north: stride))

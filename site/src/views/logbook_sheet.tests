@@ -91,3 +91,11 @@ test "with no room to save, a find is still announced just once" {
   expect tab.count(css(".toast"), showing: "Poster read") == 1
   expect tab.count(css(".toast"), showing: "Blueshift") == 1
 }
+
+test "news of a find doesn't cover a dialog" {
+  tab = open_town()
+  walk_briskly(tab)
+  expect tab.texts(css(".toast")).size == 2
+  tab.press("?")
+  expect tab.texts(css(".toast")).is_empty()
+}
