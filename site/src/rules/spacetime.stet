@@ -107,7 +107,11 @@ pub type Reach = Int where -longest_reach <= it <= longest_reach
 // The ground that the visitor covers in one tick of her watch.
 pub data Stride { east: Reach = 0, north: Reach = 0 }
 
-pub fn Stride.squared_length(self) -> Int { @east * @east + @north * @north }
+pub fn Stride.squared_length(self) -> Int {
+  claim result == square(@east) + square(@north)
+
+  @east * @east + @north * @north
+}
 
 // The town time that a stride takes, by Einstein's rule that (c × town time)² is
 // (c × watch time)² + distance². A longer stride takes longer in town, so no speed limit has to be
@@ -126,9 +130,14 @@ pub fn Stride.town_time(self) -> Int {
 
 // Her speed in thousandths of the speed of light, rounded down so that it never reads as 100%.
 pub fn Stride.thousandths_of_light(self) -> Int {
+  // Light at that share of its speed wouldn't outrun her, and a thousandth more would.
+  spec light = light_speed * @town_time()
+  spec stride = square(1000 * @east) + square(1000 * @north)
+  claim square(result * light) <= stride < square((result + 1) * light)
+
   claim 0 <= result < 1000
 
-  1000 * @squared_length().isqrt() / (light_speed * @town_time())
+  (1000 * 1000 * @squared_length()).isqrt() / (light_speed * @town_time())
 }
 
 pub fn Stride.as_percent(self) -> Text {

@@ -36,6 +36,16 @@ test "the longest stride is still slower than light" {
   expect Stride { east: longest_reach, north: -longest_reach }.thousandths_of_light() == 998
 }
 
+test "the speedometer rounds down just once" {
+  // It's 16.03 micrometers while light goes 16,004, which is a hair over a thousandth.
+  expect Stride { east: 1, north: 16 }.as_percent() == "0.1%"
+  expect Stride { north: 16 }.as_percent() == "0.0%"
+}
+
+test "the speedometer's text is its reading, in percent" (stride: Stride) {
+  expect stride.as_percent() == "{(F64(stride.thousandths_of_light()) / 10.0).to_fixed(1)}%"
+}
+
 test "town time is the watch's, stretched by the Lorentz factor" (stride: Stride) {
   town_time = F64(stride.town_time())
   speed = F64(stride.east).hypot(F64(stride.north)) / town_time / 4.0
