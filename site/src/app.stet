@@ -7,6 +7,7 @@ import ./commands
 import ./input
 import ./journal
 import ./rules/logbook
+import ./rules/outing { Outing }
 import ./stroll
 import ./views/clock_tags { ClockTags }
 import ./views/dashboard { Dashboard }
@@ -19,6 +20,9 @@ import ./views/poster_card { PosterCard }
 import ./views/street { Street }
 import ./views/talk { Talk }
 import ./views/town_map { TownMap }
+
+// Only a frame moves the world on, so no button or key can pass time behind a dialog.
+claim never uses Outing.tick except [stroll.advance]
 
 view Page() {
   <main

@@ -3,9 +3,10 @@ import ./errands { Errand, Run }
 import ./eye { Eye, Pose }
 import ./guide { Ending, Guide }
 import ./offers { Offer }
+import ./spacetime { light_speed, square, squared_distance }
 import ./town
 import ./vector { Vector }
-import ./walker { Controls, Pace, Turn, Walker, top_pace }
+import ./walker { Controls, Pace, Turn, Walker, is_one_step, top_pace }
 
 pub type Throttle = faster | steady | slower
 
@@ -33,10 +34,18 @@ pub type Outing {
   glance: Int = 0,
   pilot: Pilot = :herself,
 }
+  // Nothing but a tick changes her place, her speed or either clock.
+  claim every method except [tick] { @walker == old @walker }
 
 pub fn Outing.new() -> Outing { Outing {} }
 
-pub fn Outing.eye(self) -> Eye { Eye(Pose.of(@walker, glance: @glance)) }
+pub fn Outing.eye(self) -> Eye {
+  // The view is from where she is, at this moment and at her real speed.
+  claim result.pose.point == @walker.eye and result.pose.town_time == @walker.town_time
+  claim result.pose.stride == @walker.stride
+
+  Eye(Pose.of(@walker, glance: @glance))
+}
 
 // Where the guide is taking her.
 pub fn Outing.destination(self) -> Vector? {
@@ -87,6 +96,13 @@ pub fn Outing.drop_errand(edit self) {
 pub fn Outing.is_on_errand(self) -> Bool { @run?.outcome == :under_way }
 
 pub fn Outing.tick(edit self, input: Input) {
+  claim is_one_step(old @walker, @walker)
+
+  // Whoever is steering, she's slower than light, and her watch doesn't gain.
+  claim squared_distance(old @walker.eye, @walker.eye)
+    < square(light_speed * (@walker.town_time - old @walker.town_time))
+  claim 0 < @walker.watch - old @walker.watch <= @walker.town_time - old @walker.town_time
+
   turn = if @is_looking_back { glance_step } else { -glance_step }
   @glance = (@glance + turn).clamp(0, half_turn)
 

@@ -35,7 +35,17 @@ pub type Walker {
   pub readonly town_time: Int = 0,
 }
   claim 0 <= @watch <= @town_time
-  claim town.is_open(@eye.x, @eye.y)
+  claim town.is_open(@eye.x, @eye.y) and @eye.z == eye_height
+  claim every method { is_one_step(old self, self) }
+
+// One tick passes on her watch. The stride that the speedometer and the picture then go by is the
+// one that she really took, and it takes as long in town as Einstein's rule says.
+pub spec fn is_one_step(before: Walker, after: Walker) -> Bool {
+  after.watch == before.watch + tick
+    and after.town_time == before.town_time + after.stride.town_time()
+    and after.eye.x == before.eye.x + after.stride.east
+    and after.eye.y == before.eye.y + after.stride.north
+}
 
 // She arrives on the High Street, facing north.
 pub fn Walker.new() -> Walker {
@@ -50,10 +60,6 @@ pub fn Walker.step(edit self, controls: Controls) {
   // Her watch never gains on town time, and it loses whenever she moves.
   claim @watch == old @watch + tick and @town_time >= old @town_time + tick
   claim (@town_time == old @town_time + tick) == (@eye == old @eye)
-
-  // The stride that the speedometer and the picture go by is the one that she really took.
-  claim @eye.x == old @eye.x + @stride.east and @eye.y == old @eye.y + @stride.north
-  claim @town_time == old @town_time + @stride.town_time()
 
   heading = (@heading + controls.turn).floor_mod(full_turn)
   safe = avoid_walls(@spot(), heading, approach(@pace, controls.pace))
