@@ -1,7 +1,7 @@
 // The errands that townspeople need run, and how a run is judged.
 import ./spacetime { million }
 import ./vector { Vector }
-import ./walker { Walker }
+import ./walker { Walker, is_one_step }
 
 // Both deadlines are in whole seconds from the moment that she sets off.
 pub table Errand | watch_deadline: Int | town_deadline: Int {
@@ -80,8 +80,15 @@ pub type Run {
     == (@latest.watch - @start.watch <= @errand.watch_deadline * million
       and @latest.town_time - @start.town_time <= @errand.town_deadline * million)
   claim if @outcome == :arrived { is_at(@latest, @errand.stops()[@stops_made - 1]) }
+  // She's told that her watch ran out exactly when it did. If the town's time ran out in the same
+  // step, that wasn't sooner, since her watch's deadline falls on the very start of a step.
+  claim (@outcome == :late_by_watch)
+    == (@latest.watch - @start.watch > @errand.watch_deadline * million)
 
 pub fn Run.new(errand: Errand, visitor: Walker) -> Run {
+  claim result.errand == errand and result.start == visitor and result.latest == visitor
+  claim result.outcome == :under_way and result.stops_made == 0
+
   Run { errand, start: visitor, latest: visitor }
 }
 
@@ -94,10 +101,19 @@ pub fn Run.next_stop(self) -> Vector? {
 
 // Judges the run after one of her steps.
 pub fn Run.observe(edit self, visitor: Walker) {
+  // No step can be left out, so no stop is missed and no deadline is noticed late.
+  proved require if @outcome == :under_way { is_one_step(@latest, visitor) }
+
   claim @errand == old @errand and @start == old @start
   claim if old @outcome == :under_way { @latest == visitor } else { identical(self, old self) }
-  claim @stops_made == old @stops_made
-    or (@stops_made == old @stops_made + 1 and is_at(visitor, @errand.stops()[old @stops_made]))
+
+  // The next stop counts exactly when she's at it, and within both deadlines.
+  claim if old @outcome == :under_way {
+    is_made = is_at(visitor, @errand.stops()[old @stops_made])
+      and visitor.watch - @start.watch <= @errand.watch_deadline * million
+      and visitor.town_time - @start.town_time <= @errand.town_deadline * million
+    @stops_made == old @stops_made + if is_made { 1 } else { 0 }
+  }
 
   stop = @next_stop() else return
   @latest = visitor
@@ -109,4 +125,13 @@ pub fn Run.observe(edit self, visitor: Walker) {
     @stops_made += 1
     if @stops_made == @errand.stops().size { @outcome = :arrived }
   }
+}
+
+// The run as it stands once that step has been judged.
+pub spec fn Run.observed(self, visitor: Walker) -> Run {
+  require @outcome != :under_way or is_one_step(@latest, visitor)
+
+  var run = self
+  run.observe(visitor)
+  run
 }

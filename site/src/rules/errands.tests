@@ -11,13 +11,18 @@ fn make_for(edit run: Run, edit visitor: Walker, spot: Vector, pace: Pace) {
   }
 }
 
+fn go_on(edit run: Run, edit visitor: Walker, ticks: Int, controls: Controls) {
+  for _ in 0..ticks {
+    visitor.step(controls)
+    run.observe(visitor)
+  }
+}
+
 test "a run is still on at the very second of its deadline, and lost a tick later" {
   var visitor = beside_giver(:ice), run = Run(:ice, visitor)
-  walker.walk(edit visitor, 11, Controls {})
-  run.observe(visitor)
+  go_on(edit run, edit visitor, 11 * 250, Controls {})
   expect run.outcome == :under_way and run.watch_taken() == 11_000_000
-  visitor.step(Controls {})
-  run.observe(visitor)
+  go_on(edit run, edit visitor, 1, Controls {})
   expect run.outcome == :late_by_watch and run.next_stop() is none
 }
 

@@ -19,6 +19,8 @@ pub fn rehearse(errand: Errand, start: Walker, route: [Controls]) -> Run {
 
   var visitor = start, run = Run(errand, start)
   for controls in route {
+    invariant if run.outcome == :under_way { run.latest == visitor }
+
     visitor.step(controls)
     run.observe(visitor)
   }

@@ -36,6 +36,10 @@ pub type Outing {
 }
   // Nothing but a tick changes her place, her speed or either clock.
   claim every method except [tick] { @walker == old @walker }
+  // A run that's under way has been judged up to her latest step.
+  claim if @run is some(run) and run.outcome == :under_way { run.latest == @walker }
+  // Only a tick moves a run on, and only an offer begins one.
+  claim every method except [tick, accept] { @run is none or @run == old @run }
 
 pub fn Outing.new() -> Outing { Outing {} }
 
@@ -103,12 +107,21 @@ pub fn Outing.tick(edit self, input: Input) {
     < square(light_speed * (@walker.town_time - old @walker.town_time))
   claim 0 < @walker.watch - old @walker.watch <= @walker.town_time - old @walker.town_time
 
+  // The step is judged. A run is dropped only if she interrupts a demonstration.
+  claim match old @run {
+    some(_) if old @pilot is :route(_, _) and input != Input {} => @run is none
+    some(run) => @run == run.observed(@walker)
+    none => @run is none
+  }
+
   turn = if @is_looking_back { glance_step } else { -glance_step }
   @glance = (@glance + turn).clamp(0, half_turn)
 
   // Any touch of the controls takes them back.
   if input != Input {} { @hand_to(:herself) }
+  was_on_errand = @is_on_errand()
   @walker.step(@controls(input))
+  if edit @run is some(run) { run.observe(@walker) }
 
   // When a key is let go, or she takes over, she holds the speed that she has reached. If a wall
   // has stopped her, she stays stopped while she turns away from it.
@@ -118,14 +131,11 @@ pub fn Outing.tick(edit self, input: Input) {
 
   if @pilot is :guide(guide) and guide.has_arrived(@walker) { @pilot = :herself }
   if edit @pilot is :route(_, next) { next += 1 }
-  if @is_on_errand() { @judge_errand() }
+  if was_on_errand and not @is_on_errand() { @end_errand() }
 }
 
-fn Outing.judge_errand(edit self) {
-  var run = @run else return
-  run.observe(@walker)
-  @run = run
-  if run.outcome == :under_way { return }
+fn Outing.end_errand(edit self) {
+  run = @run else return
   @pilot = :herself
   @pace = 0
   if run.outcome == :arrived and not @is_demonstration {

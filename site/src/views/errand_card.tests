@@ -56,7 +56,8 @@ test "dawdling loses the errand, and she can ask for it again" {
   talk_to_florist(tab)
   tab.click("Take the errand")
   wait(11400ms)
-  expect text_of(tab, status).starts_with("Too late: the bud opens in your hand.")
+  expect text_of(tab, status)
+    == "Too late: the bud opens in your hand. More speed would have spared your watch."
   expect text_of(tab, "#errand b") == "over 11 s | 11.0 s of 32"
   tab.press("e")
   tab.click("Take the errand")
@@ -95,4 +96,24 @@ test "the pin marks the goal, and points to it from the edge when she turns away
   hold(tab, "left", 2s)
   expect tab.bounding_box(css("#pin")).x > 930.0
     and tab.attribute(css("#pin"), "data-side") == "right"
+}
+
+test "a sprint the wrong way is late in town, and she's told to take a shorter way" {
+  set_time_limit(240s)
+  tab = open_town()
+  tab.press("l")
+  tab.click("Sights 0/4")
+  tab.click("Walk me to the ice carver")
+  wait(16s)
+  tab.click("Talk to the ice carver")
+  tab.click("Take the errand")
+
+  // She sprints up the Quay, and misses the turn into the market.
+  hold(tab, "left", 400ms)
+  hold(tab, "up", 8s)
+  expect text_of(tab, status)
+    == "Too late: the water is shut off. Only a shorter way saves much town time."
+  expect text_of(tab, "#errand .town b") == "over 24 s"
+  tab.press("l")
+  expect tab.texts(role(:tab))[2] == "Sights 0/4"
 }
