@@ -1,7 +1,12 @@
 // The errands that townspeople need run, and how a run is judged.
-import ./spacetime { million }
+import ./spacetime {
+  Point, detour_is_no_quicker, light_covers, light_speed, million, square, squared_distance,
+}
+import ./town
 import ./vector { Vector }
 import ./walker { Walker, is_one_step }
+
+part errand_legs
 
 // Both deadlines are in whole seconds from the moment that she sets off.
 pub table Errand | watch_deadline: Int | town_deadline: Int {
@@ -53,10 +58,19 @@ pub table Errand.viewpoint(self) -> Vector {
   :twin       => Vector(-3.0, 89.0)
 }
 
-// She's at a place when she's within this many meters of it, which takes in a street's width.
-pub const reach = 6.5
+// She's at a place when she's within this many micrometers of it, which takes in a street's width.
+const reach_in_micrometers = 6_500_000
+pub const reach = F64(reach_in_micrometers) / F64(million)
 
-pub fn is_at(visitor: Walker, place: Vector) -> Bool { (visitor.spot() - place).length() <= reach }
+pub fn is_at(visitor: Walker, place: Vector) -> Bool {
+  spec spot = town.point_at(place)
+  claim result
+    == (square(visitor.eye.x - spot.x) + square(visitor.eye.y - spot.y) <= square(6_500_000))
+
+  squared_distance(visitor.eye, at_eye_height(place)) <= reach_in_micrometers * reach_in_micrometers
+}
+
+fn at_eye_height(place: Vector) -> Point { Point { ..town.point_at(place), z: walker.eye_height } }
 
 // The errand whose giver she's close enough to talk to.
 pub fn within_earshot(visitor: Walker) -> Errand? {
@@ -84,8 +98,18 @@ pub type Run {
   // step, that wasn't sooner, since her watch's deadline falls on the very start of a step.
   claim (@outcome == :late_by_watch)
     == (@latest.watch - @start.watch > @errand.watch_deadline * million)
+  // She can only arrive after less time on her watch than on the town's. By the town's clocks
+  // she'd even have missed her watch's deadline.
+  claim if @outcome == :arrived {
+    @latest.watch - @start.watch
+      <= @errand.watch_deadline * million
+      < @latest.town_time - @start.town_time
+  }
+  claim is_behind_light(@errand, @stops_made, @latest.eye, @latest.town_time - @start.town_time)
 
 pub fn Run.new(errand: Errand, visitor: Walker) -> Run {
+  proved require is_at(visitor, errand.start())
+
   claim result.errand == errand and result.start == visitor and result.latest == visitor
   claim result.outcome == :under_way and result.stops_made == 0
 
@@ -116,6 +140,7 @@ pub fn Run.observe(edit self, visitor: Walker) {
   }
 
   stop = @next_stop() else return
+  proof stays_behind_light(self, visitor)
   @latest = visitor
   if visitor.watch - @start.watch > @errand.watch_deadline * million {
     @outcome = :late_by_watch

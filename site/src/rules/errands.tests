@@ -50,6 +50,12 @@ test "her twin's errand isn't done by staying at home" {
   expect run.outcome == :arrived and run.stops_made == 2
 }
 
+test "she's at a place from six and a half meters, in any direction, and not from a hair more" {
+  visitor = Walker()  // She stands at (0, 24).
+  expect is_at(visitor, Vector(3.9, 29.2)) and not is_at(visitor, Vector(3.9, 29.200001))
+  expect is_at(visitor, Vector(-6.5, 24.0)) and not is_at(visitor, Vector(-6.500001, 24.0))
+}
+
 test "only a giver who's near can be talked to" {
   expect within_earshot(Walker()) is none
   expect within_earshot(beside_giver(:taper)) == Errand.taper

@@ -15,6 +15,8 @@ pub type Offer {
 
 // Walks a route with the same steps, and the same judge, as she would get.
 pub fn rehearse(errand: Errand, start: Walker, route: [Controls]) -> Run {
+  proved require is_at(start, errand.start())
+
   claim result.errand == errand and result.start == start
 
   var visitor = start, run = Run(errand, start)

@@ -63,7 +63,7 @@ pub proof fn never_runs_backward(clock: Point, from: Point, to: Point, before: I
 }
 
 // This is the triangle inequality, by way of Cauchy and Schwarz's.
-proof fn detour_is_no_quicker(a: Point, b: Point, c: Point, first: Int, second: Int) {
+pub proof fn detour_is_no_quicker(a: Point, b: Point, c: Point, first: Int, second: Int) {
   require light_covers(a, b, first), light_covers(b, c, second)
   claim light_covers(a, c, first + second)
 
