@@ -6,7 +6,7 @@ import widgets/tooltips
 import ./commands
 import ./input
 import ./journal
-import ./rules/logbook
+import ./rules/logbook { Logbook }
 import ./rules/outing { Outing }
 import ./stroll
 import ./views/clock_tags { ClockTags }
@@ -23,6 +23,11 @@ import ./views/town_map { TownMap }
 
 // Only a frame moves the world on, so no button or key can pass time behind a dialog.
 claim never uses Outing.tick except [stroll.advance]
+
+// The logbook gets a sight only when a run has earned it.
+claim before Logbook.add(_, entry) {
+  if entry.find is :sight(errand) { Outing.sight_earned returned some(errand) }
+}
 
 view Page() {
   <main

@@ -2,10 +2,10 @@
 import storage
 import widgets/toasts
 import ./rules/effects { Effect }
-import ./rules/errands { Errand }
 import ./rules/eye { Pose }
 import ./rules/lens { Lens }
 import ./rules/logbook { Entry, Find, Logbook }
+import ./rules/outing { Outing }
 import ./rules/posters
 import ./rules/walker { Walker }
 import ./views/explanations { explain }
@@ -33,8 +33,9 @@ pub fn look_around(lens: Lens, visitor: Walker) {
   @next_catch = visitor.watch + breather
 }
 
-pub fn note_sight(errand: Errand, pose: Pose) {
-  enter(:sight(errand), pose, "A new sight is in your logbook.")
+pub fn note_sight(outing: Outing) {
+  errand = outing.sight_earned() else return
+  enter(:sight(errand), outing.eye().pose, "A new sight is in your logbook.")
 }
 
 fn enter(find: Find, pose: Pose, news: Str) {

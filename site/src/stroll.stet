@@ -46,16 +46,16 @@ pub fn advance(milliseconds: F64) {
     @spare_time -= tick
     was_on_errand = @outing.is_on_errand()
     @outing.tick(input.next())
-    if was_on_errand and @outing.run is some(run) and run.outcome == :arrived { finish(run.errand) }
+    if was_on_errand and @outing.run?.outcome == :arrived { finish() }
   }
 
   journal.look_around(@lens, @outing.walker)
 }
 
-fn finish(errand: Errand) {
+fn finish() {
   // A key that's still down at the finish would carry her past the sight.
   input.let_go()
-  if not @outing.is_demonstration { journal.note_sight(errand, @lens.eye.pose) }
+  journal.note_sight(@outing)
 }
 
 // The sights that she earned on an earlier visit began long ago.

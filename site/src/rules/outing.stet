@@ -1,9 +1,9 @@
 // The visitor's walk, and who's steering it.
-import ./errands { Errand, Run }
+import ./errands { Errand, Run, is_at }
 import ./eye { Eye, Pose }
 import ./guide { Ending, Guide }
 import ./offers { Offer }
-import ./spacetime { light_speed, square, squared_distance }
+import ./spacetime { light_speed, million, square, squared_distance }
 import ./town
 import ./vector { Vector }
 import ./walker { Controls, Pace, Turn, Walker, is_one_step, top_pace }
@@ -35,11 +35,15 @@ pub type Outing {
   pilot: Pilot = :herself,
 }
   // Nothing but a tick changes her place, her speed or either clock.
-  claim every method except [tick] { @walker == old @walker }
+  claim every pub method except [tick] { @walker == old @walker }
   // A run that's under way has been judged up to her latest step.
   claim if @run is some(run) and run.outcome == :under_way { run.latest == @walker }
   // Only a tick moves a run on, and only an offer begins one.
-  claim every method except [tick, accept] { @run is none or @run == old @run }
+  claim every pub method except [tick, accept] { @run is none or @run == old @run }
+  // A run that the checked route steers is marked as a demonstration from start to finish.
+  claim if @pilot is :route(_, _) { @is_demonstration and @run?.outcome == :under_way }
+  claim every pub method except [accept] { @is_demonstration == old @is_demonstration }
+  claim every pub method except [tick] { identical(@sights_begun, old @sights_begun) }
 
 pub fn Outing.new() -> Outing { Outing {} }
 
@@ -72,6 +76,8 @@ pub fn Outing.walk_to(edit self, spot: Vector, ending: Ending = :stop) {
 
 // A demonstration ends if it's interrupted, since she'd no longer be on the checked route.
 fn Outing.hand_to(edit self, take pilot: Pilot) {
+  proved require pilot is not :route(_, _)
+
   if @pilot is :route(_, _) { @run = none }
   @pilot = pilot
 }
@@ -82,7 +88,9 @@ pub fn Outing.accept(edit self, offer: Offer, is_demonstration: Bool) {
   claim if offer.start != old @walker {
     identical(self, old self)
   } else {
-    @run == Run(offer.errand, offer.start) and @walker == offer.start
+    @run == Run(offer.errand, offer.start)
+      and @walker == offer.start
+      and @is_demonstration == is_demonstration
   }
 
   if offer.start != @walker { return }
@@ -99,6 +107,24 @@ pub fn Outing.drop_errand(edit self) {
 
 pub fn Outing.is_on_errand(self) -> Bool { @run?.outcome == :under_way }
 
+// The sight that the run which has just ended has earned her, if any.
+pub fn Outing.sight_earned(self) -> Errand? {
+  claim (result is not none) == (@run?.outcome == :arrived and not @is_demonstration)
+
+  // She was at its last stop within both deadlines, after less time on her watch than in town.
+  claim if result is some(errand) {
+    @run is some(run)
+      and run.errand == errand
+      and is_at(run.latest, errand.stops()[errand.stops().size - 1])
+      and run.latest.watch - run.start.watch <= errand.watch_deadline * million
+      and run.latest.town_time - run.start.town_time <= errand.town_deadline * million
+      and run.latest.watch - run.start.watch < run.latest.town_time - run.start.town_time
+  }
+
+  run = try @run
+  if run.outcome == :arrived and not @is_demonstration { run.errand } else { none }
+}
+
 pub fn Outing.tick(edit self, input: Input) {
   claim is_one_step(old @walker, @walker)
 
@@ -114,14 +140,20 @@ pub fn Outing.tick(edit self, input: Input) {
     none => @run is none
   }
 
+  // A sight begins in the very step that earns it, and in no other. None is ever taken away.
+  claim every errand: Errand {
+    @sights_begun.has(errand)
+      == ((old @sights_begun).has(errand)
+        or (old @is_on_errand() and @sight_earned() == errand and @run?.latest == @walker))
+  }
+
   turn = if @is_looking_back { glance_step } else { -glance_step }
   @glance = (@glance + turn).clamp(0, half_turn)
 
   // Any touch of the controls takes them back.
   if input != Input {} { @hand_to(:herself) }
   was_on_errand = @is_on_errand()
-  @walker.step(@controls(input))
-  if edit @run is some(run) { run.observe(@walker) }
+  @take_step(@controls(input))
 
   // When a key is let go, or she takes over, she holds the speed that she has reached. If a wall
   // has stopped her, she stays stopped while she turns away from it.
@@ -130,18 +162,26 @@ pub fn Outing.tick(edit self, input: Input) {
   }
 
   if @pilot is :guide(guide) and guide.has_arrived(@walker) { @pilot = :herself }
-  if edit @pilot is :route(_, next) { next += 1 }
   if was_on_errand and not @is_on_errand() { @end_errand() }
 }
 
+fn Outing.take_step(edit self, controls: Controls) {
+  claim is_one_step(old @walker, @walker)
+  claim if old @run is some(run) { @run == run.observed(@walker) } else { @run is none }
+  claim @is_demonstration == old @is_demonstration and identical(@sights_begun, old @sights_begun)
+
+  @walker.step(controls)
+  if edit @run is some(run) { run.observe(@walker) }
+  if edit @pilot is :route(_, next) { next += 1 }
+  if @pilot is :route(_, _) and @run?.outcome != :under_way { @pilot = :herself }
+}
+
 fn Outing.end_errand(edit self) {
-  run = @run else return
   @pilot = :herself
   @pace = 0
-  if run.outcome == :arrived and not @is_demonstration {
-    _ = @sights_begun.get_or_insert(run.errand, @eye().seconds)
-    @walk_to(run.errand.viewpoint(), ending: :face(run.errand.sight()))
-  }
+  errand = @sight_earned() else return
+  _ = @sights_begun.get_or_insert(errand, @eye().seconds)
+  @walk_to(errand.viewpoint(), ending: :face(errand.sight()))
 }
 
 fn Outing.controls(self, input: Input) -> Controls {
