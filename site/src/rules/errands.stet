@@ -4,7 +4,7 @@ import ./spacetime {
 }
 import ./town
 import ./vector { Vector }
-import ./walker { Walker, is_one_step }
+import ./walker { Controls, Walker, is_one_step }
 
 part errand_legs
 
@@ -150,6 +150,15 @@ pub fn Run.observe(edit self, visitor: Walker) {
     @stops_made += 1
     if @stops_made == @errand.stops().size { @outcome = :arrived }
   }
+}
+
+// The run once she has taken one more step, or none if it's already over.
+pub fn Run.after(self, controls: Controls) -> Run? {
+  if @outcome != :under_way { return none }
+  var visitor = @latest, run = self
+  visitor.step(controls)
+  run.observe(visitor)
+  run
 }
 
 // The run as it stands once that step has been judged.

@@ -12,19 +12,28 @@ pub type Offer {
 }
   claim is_at(@start, @errand.start())
   claim rehearse(@errand, @start, @route).outcome == :arrived
+  claim leads_in_time(Run(@errand, @start), @route)
+
+// Whether following `route` from where a run has got to ends it at its last stop, in time.
+pub spec fn leads_in_time(run: Run, route: [Controls]) -> Bool {
+  if run.outcome != :under_way { return run.outcome == :arrived }
+  controls = route.first() else return false
+  next = run.after(controls) else return false
+  leads_in_time(next, route[1..])
+}
 
 // Walks a route with the same steps, and the same judge, as she would get.
 pub fn rehearse(errand: Errand, start: Walker, route: [Controls]) -> Run {
   proved require is_at(start, errand.start())
 
   claim result.errand == errand and result.start == start
+  claim (result.outcome == :arrived) == leads_in_time(Run(errand, start), route)
 
-  var visitor = start, run = Run(errand, start)
-  for controls in route {
-    invariant if run.outcome == :under_way { run.latest == visitor }
+  var run = Run(errand, start)
+  for done, controls in route {
+    invariant leads_in_time(run, route[done..]) == leads_in_time(Run(errand, start), route)
 
-    visitor.step(controls)
-    run.observe(visitor)
+    run = run.after(controls) else break
   }
 
   run

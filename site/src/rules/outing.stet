@@ -2,7 +2,7 @@
 import ./errands { Errand, Run, is_at }
 import ./eye { Eye, Pose }
 import ./guide { Ending, Guide }
-import ./offers { Offer }
+import ./offers { Offer, leads_in_time }
 import ./spacetime { light_speed, million, square, squared_distance }
 import ./town
 import ./vector { Vector }
@@ -41,8 +41,14 @@ pub type Outing {
   // Only a tick moves a run on, and only an offer begins one.
   claim every pub method except [tick, accept] { @run is none or @run == old @run }
   // A run that the checked route steers is marked as a demonstration from start to finish.
-  claim if @pilot is :route(_, _) { @is_demonstration and @run?.outcome == :under_way }
+  claim (@pilot is :route(_, _)) == (@is_demonstration and @run?.outcome == :under_way)
   claim every pub method except [accept] { @is_demonstration == old @is_demonstration }
+  // The rest of that route gets her there in time, so it never runs out and is never late.
+  claim if @pilot is :route(route, next) and @run is some(run) {
+    next < route.size and leads_in_time(run, route[next..])
+  }
+  claim if @is_demonstration and @run is some(run) { run.outcome is :under_way | :arrived }
+  // Only a tick begins a sight.
   claim every pub method except [tick] { identical(@sights_begun, old @sights_begun) }
 
 pub fn Outing.new() -> Outing { Outing {} }
@@ -153,7 +159,7 @@ pub fn Outing.tick(edit self, input: Input) {
   // Any touch of the controls takes them back.
   if input != Input {} { @hand_to(:herself) }
   was_on_errand = @is_on_errand()
-  @take_step(@controls(input))
+  @take_step(input)
 
   // When a key is let go, or she takes over, she holds the speed that she has reached. If a wall
   // has stopped her, she stays stopped while she turns away from it.
@@ -165,18 +171,25 @@ pub fn Outing.tick(edit self, input: Input) {
   if was_on_errand and not @is_on_errand() { @end_errand() }
 }
 
-fn Outing.take_step(edit self, controls: Controls) {
+fn Outing.take_step(edit self, input: Input) {
   claim is_one_step(old @walker, @walker)
   claim if old @run is some(run) { @run == run.observed(@walker) } else { @run is none }
   claim @is_demonstration == old @is_demonstration and identical(@sights_begun, old @sights_begun)
 
-  @walker.step(controls)
+  spec before = self
+  @walker.step(@controls(input))
   if edit @run is some(run) { run.observe(@walker) }
+  prove if before.pilot is :route(route, next) and before.run is some(run) {
+    run.after(route[next]) == @run
+  }
+
   if edit @pilot is :route(_, next) { next += 1 }
   if @pilot is :route(_, _) and @run?.outcome != :under_way { @pilot = :herself }
 }
 
 fn Outing.end_errand(edit self) {
+  proved require not @is_on_errand()
+
   @pilot = :herself
   @pace = 0
   errand = @sight_earned() else return

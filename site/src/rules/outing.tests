@@ -48,6 +48,15 @@ test "taking over from a demonstration ends it, so it can't do the hard part for
   expect outing.run is none
 }
 
+test "giving up a demonstration stops her, and earns nothing" {
+  var outing = at_doorstep(:moonflower)
+  outing.accept(offer_to(outing, :moonflower), true)
+  pass(edit outing, 5)
+  outing.drop_errand()
+  pass(edit outing, 5)
+  expect outing.run is none and outing.walker.pace == 0 and outing.sights_begun.is_empty()
+}
+
 test "looking back turns her view, and not her path" {
   var outing = Outing()
   outing.turn_head()
