@@ -8,6 +8,7 @@ import ./input
 import ./journal
 import ./rules/logbook { Logbook }
 import ./rules/outing { Outing }
+import ./rules/posters
 import ./stroll
 import ./views/clock_tags { ClockTags }
 import ./views/dashboard { Dashboard }
@@ -27,6 +28,13 @@ claim never uses Outing.tick except [stroll.advance]
 // The logbook gets a sight only when a run has earned it.
 claim before Logbook.add(_, entry) {
   if entry.find is :sight(errand) { Outing.sight_earned returned some(errand) }
+}
+
+// It gets a poster only when she could read it, from the pose that's entered.
+claim before Logbook.add(_, entry) {
+  if entry.find is :poster(poster) {
+    any posters.being_read(lens) returned read { read == poster and lens.eye.pose == entry.pose }
+  }
 }
 
 view Page() {

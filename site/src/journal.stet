@@ -19,8 +19,8 @@ const breather = 2_000_000
 var next_catch = 0
 
 pub fn look_around(lens: Lens, visitor: Walker) {
-  if posters.in_sight(lens) is some(glimpse) and glimpse.legibility == :legible {
-    enter(:poster(glimpse.poster), lens.eye.pose, "Poster read: “{glimpse.poster.words()}”")
+  if posters.being_read(lens) is some(poster) {
+    enter(:poster(poster), lens.eye.pose, "Poster read: “{poster.words()}”")
   }
 
   if visitor.watch < @next_catch { return }

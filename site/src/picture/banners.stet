@@ -12,6 +12,9 @@ const paper = Color(0x0b0a1c)
 pub fn all(eye: Eye) -> List<Prop> { Poster.all.map(poster => banner(poster, eye)) }
 
 fn banner(poster: Poster, eye: Eye) -> Prop {
+  // Its words are painted only while its ink arrives as visible light.
+  claim before words(_, _, _) { poster.arrives_visible(eye) }
+
   foot = poster.center().on_ground()
   wall = Wall.facing(foot, if eye.position.y < poster.y { south } else { north })
   bottom = poster.bottom()

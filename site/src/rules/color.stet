@@ -87,6 +87,8 @@ const rainbow = [0xb070ff, 0x5c7cff, 0x20f0e0, 0x70ff40, 0xffc020, 0xff5030, 0xf
 
 // The color of light that has just one wavelength, or none if she can't see it.
 pub fn of_wavelength(nanometers: F64) -> Color? {
+  claim (result is not none) == (400.0 <= nanometers <= 700.0)
+
   if not (violet_limit <= nanometers <= red_limit) { return none }
   place = (nanometers - violet_limit) / 50.0
   below = place.to_int_clamped(0, rainbow.size - 2)

@@ -1,6 +1,6 @@
 // Posters whose ink glows at one wavelength that the eye can't see, until her speed shifts it.
 import ./color { Color, red_limit, violet_limit }
-import ./eye { Eye }
+import ./eye { Eye, Pose }
 import ./lens { Lens }
 import ./town
 import ./vector { Vector }
@@ -36,8 +36,22 @@ pub fn Poster.run_up(self) -> Vector {
 // The wavelength at which the ink's light reaches her.
 pub fn Poster.wavelength_seen(self, eye: Eye) -> F64 { @ink / eye.see(@center()).doppler }
 
+pub spec fn Poster.arrives_visible(self, eye: Eye) -> Bool {
+  400.0 <= @wavelength_seen(eye) <= 700.0
+}
+
+// No poster's ink can be seen by someone who's standing still, wherever she stands.
+pub proof fn is_blank_at_rest(poster: Poster, pose: Pose) {
+  require pose.stride.east == 0 and pose.stride.north == 0
+  claim not poster.arrives_visible(Eye(pose))
+}
+
 // The color of its letters, or none while they can't be seen.
-pub fn Poster.ink_seen(self, eye: Eye) -> Color? { color.of_wavelength(@wavelength_seen(eye)) }
+pub fn Poster.ink_seen(self, eye: Eye) -> Color? {
+  claim (result is not none) == @arrives_visible(eye)
+
+  color.of_wavelength(@wavelength_seen(eye))
+}
 
 // The slowest and the fastest speeds at which it shows, in percent of light's, for someone who
 // goes straight toward an infrared poster or straight away from an ultraviolet one.
@@ -58,6 +72,13 @@ const legible_angle = 0.09
 
 // The nearest poster that's in view and more or less square on to her.
 pub fn in_sight(lens: Lens) -> Glimpse? {
+  // She's told that the ink shows exactly when it does, and otherwise which way it's out.
+  claim if result is some(glimpse) {
+    identical(glimpse.wavelength, glimpse.poster.wavelength_seen(lens.eye))
+      and (glimpse.legibility is :legible | :too_small) == glimpse.poster.arrives_visible(lens.eye)
+      and (glimpse.legibility == :too_red) == (glimpse.wavelength > 700.0)
+  }
+
   eye = lens.eye
   noticed = Poster.all.filter(poster => is_noticed(poster, lens))
   poster = try noticed.min_by(poster => (poster.center() - eye.position).length())
@@ -71,6 +92,14 @@ pub fn in_sight(lens: Lens) -> Glimpse? {
   }
 
   Glimpse { poster, wavelength, legibility }
+}
+
+// The poster that she can read just now.
+pub fn being_read(lens: Lens) -> Poster? {
+  claim if result is some(poster) { poster.arrives_visible(lens.eye) }
+
+  glimpse = try in_sight(lens)
+  if glimpse.legibility == :legible { glimpse.poster } else { none }
 }
 
 fn is_noticed(poster: Poster, lens: Lens) -> Bool {

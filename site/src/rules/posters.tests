@@ -1,4 +1,6 @@
 import ./eye { eye_at }
+import ./outing
+import ./spacetime { Stride }
 
 // Whether she can read the poster at some point as she goes north past it at a steady speed.
 fn is_read(poster: Poster, percent: Int, is_looking_back: Bool) -> Bool {
@@ -39,4 +41,62 @@ test "the ultraviolet poster can't be read by walking toward it" {
 test "at 60% of light speed, the first poster's ink arrives as blue light" {
   glimpse = in_sight(Lens(eye_at(Vector(-3.5, 28.0)), 1000.0, 600.0)) else panic("no poster")
   expect glimpse.legibility == :legible and glimpse.wavelength.round() == 451.0
+}
+
+// This doesn't use the Doppler formula. It compares how long a stride takes on her watch with how
+// long the poster took to give off the waves that she meets during it.
+fn wavelength_by_counting(poster: Poster, middle: Vector, stride: Stride) -> F64 {
+  half = Vector(F64(stride.east), F64(stride.north)) / 2e6
+  in_town = F64(stride.town_time()) / 1e6
+  on_watch = (in_town * in_town - half.dot(half) / 4.0).sqrt()
+  before = (poster.center() - (middle - half)).length()
+  after = (poster.center() - (middle + half)).length()
+  poster.ink * on_watch / (in_town - (after - before) / 4.0)
+}
+
+test "ink arrives at the wavelength that counting its waves gives, whichever way she goes" (
+  poster: Poster,
+  stride: Stride,
+  x: i8,
+  y: u8,
+) {
+  spot = Vector(F64(x), F64(y), 1.7)
+  eye = Eye(Pose { point: town.point_at(spot), town_time: 0, stride, facing: 0 })
+  expect (poster.wavelength_seen(eye) / wavelength_by_counting(poster, spot, stride)).is_near(
+    1.0,
+    0.001,
+  )
+}
+
+fn read_from(x: F64, y: F64, north: Int, facing: Int = 0) -> Poster? {
+  being_read(Lens(eye_at(Vector(x, y), north: north, facing: facing), 1000.0, 600.0))
+}
+
+test "ink that shows isn't enough while the letters look too small" {
+  far = in_sight(Lens(eye_at(Vector(-3.5, 18.0)), 1000.0, 600.0))
+  expect far?.legibility == :too_small and read_from(-3.5, 18.0, 12_000) is none
+  expect read_from(-3.5, 28.0, 12_000) == :welcome
+}
+
+test "a poster isn't read through the Gate Tower, or with her back to it" {
+  expect read_from(0.0, 110.0, -12_000) is none
+  expect read_from(0.0, 150.0, 12_000, facing: 180_000) == :farewell
+  expect read_from(-3.5, 28.0, 12_000, facing: 180_000) is none
+}
+
+test "each poster can be read from the spot that the logbook walks her to" {
+  for poster in Poster.all {
+    (slowest, fastest) = poster.speeds()
+    var stroll = outing.Outing(), was_read = false
+    stroll.walk_to(poster.run_up(), ending: :face(Vector(poster.run_up().x, 400.0)))
+    outing.pass(edit stroll, 30)
+    if not poster.is_infrared() { stroll.turn_head() }
+    stroll.set_pace(((F64(slowest + fastest) / 200.0).atanh() * 10_000.0).to_int_clamped(0, 26_500))
+    for _ in 0..5_000 {
+      stroll.tick(outing.Input {})
+      if being_read(Lens(stroll.eye(), 1000.0, 600.0)) == poster { was_read = true }
+    }
+
+    expect (poster, was_read) == (poster, true)
+  }
 }
