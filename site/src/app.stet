@@ -9,6 +9,7 @@ import ./journal
 import ./rules/logbook { Logbook }
 import ./rules/outing { Outing }
 import ./rules/posters
+import ./rules/spotter { Spotter }
 import ./stroll
 import ./views/clock_tags { ClockTags }
 import ./views/dashboard { Dashboard }
@@ -35,6 +36,11 @@ claim before Logbook.add(_, entry) {
   if entry.find is :poster(poster) {
     any posters.being_read(lens) returned read { read == poster and lens.eye.pose == entry.pose }
   }
+}
+
+// It gets an effect only when that has just been caught.
+claim before Logbook.add(_, entry) {
+  if entry.find is :effect(effect) { Spotter.look returned some(effect) }
 }
 
 view Page() {

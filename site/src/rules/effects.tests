@@ -1,5 +1,7 @@
 import ./eye { eye_at }
 import ./outing { Input, Outing, pass }
+import ./spacetime { Stride }
+import ./walker
 
 fn showing(eye: Eye, lag: Int = 0) -> List<Effect> {
   Effect.all.filter(effect => is_showing(effect, Lens(eye, 1000.0, 600.0), lag))
@@ -18,6 +20,51 @@ test "more is caught as she speeds up" {
   expect showing(eye_at(start, north: 12_000)) == [:blueshift, :crowding]
   expect showing(eye_at(start, north: 28_000)) == [:blueshift, :crowding, :racing_clock, :bending]
   expect showing(eye_at(start, north: 113_000))[4..] == [:seeing_behind, :headlight, :speed_limit]
+}
+
+// The stride for a speed that's given in thousandths of light's.
+fn stride_at(thousandths: Int) -> Int {
+  (16_000.0 * (F64(thousandths) / 1000.0).atanh().sinh()).to_int_clamped()
+}
+
+test "an effect of speed shows from its own speed, and not from just under it" {
+  (effect, thousandths, facing) = each(
+    (Effect.blueshift, 250, 0),
+    (:crowding, 550, 0),
+    (:bending, 850, 0),
+    (:headlight, 960, 0),
+    (:speed_limit, 990, 0),
+    (:redshift, 400, 180_000),
+  )
+  expect showing(eye_at(start, north: stride_at(thousandths + 1), facing: facing)).has(effect)
+  expect not showing(eye_at(start, north: stride_at(thousandths - 1), facing: facing)).has(effect)
+}
+
+test "flat out is enough for the speed limit, whichever way she's heading" (
+  heading: walker.Heading,
+) {
+  stride = walker.stride_for(heading, walker.top_pace)
+  expect showing(Eye(eye.Pose { ..eye_at(start).pose, stride })).has(:speed_limit)
+}
+
+test "a clock races or crawls at the speed that its hint gives, and not at much less" {
+  expect showing(eye_at(start, north: stride_at(750))).has(:racing_clock)
+  expect not showing(eye_at(start, north: stride_at(720))).has(:racing_clock)
+
+  // From here the South End's clock is nearly straight behind her.
+  spot = Vector(0.0, 40.0)
+  expect showing(eye_at(spot, north: stride_at(650), facing: 180_000)).has(:crawling_clock)
+  expect not showing(eye_at(spot, north: stride_at(595), facing: 180_000)).has(:crawling_clock)
+}
+
+test "an effect that needs her to stand still isn't caught on the move" {
+  for effect in Effect.all {
+    (spot, target) = effect.lookout() else continue
+    for seconds in 0..40 {
+      pose = eye.Pose { ..eye.Pose.standing(spot, target, seconds), stride: Stride { east: 100 } }
+      expect showing(Eye(pose), lag: 1).is_empty()
+    }
+  }
 }
 
 test "looking back catches the opposite effects" {

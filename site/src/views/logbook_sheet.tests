@@ -39,6 +39,18 @@ test "what she catches is announced once, explained, and kept after a reload" {
   expect text_of(tab, ".frame.poster") == "WELCOME, WALKER!"
 }
 
+test "effects that show together are announced two seconds apart" {
+  tab = open_town()
+  tab.type("Pace", "8000")
+
+  // The blueshift is caught after 0.6 s, and the crowding shows from 1.2 s.
+  wait(2300ms)
+  expect tab.count(css(".toast"), showing: "Blueshift") == 1
+  expect tab.count(css(".toast"), showing: "The crowded view") == 0
+  wait(600ms)
+  expect tab.count(css(".toast"), showing: "The crowded view") == 1
+}
+
 test "the logbook is erased only if she says so" {
   tab = open_town()
   walk_briskly(tab)
