@@ -4,6 +4,7 @@ import ../rules/clocks { Clock }
 import ../rules/color { Color }
 import ../rules/dial { Dial }
 import ../rules/eye { Eye }
+import ../rules/spacetime { moment_seen }
 import ../rules/town
 import ../rules/vector { Vector, up }
 import ./shapes { Part, Prop, Wall, face, lit_face, north, rod, south, spire, walls_around }
@@ -76,6 +77,10 @@ fn arch_in(wall: Wall) -> List<Vector> {
 
 // Each face is at its own distance, and so shows its own time.
 fn faces(clock: Clock, eye: Eye) -> List<Part> {
+  claim before clock_face(wall, _, dial) {
+    dial == Dial(moment_seen(town.point_at(wall.origin), eye.pose.point, eye.pose.town_time))
+  }
+
   var parts = List<Part>()
   for outward in shapes.compass {
     hub = clock.hub(outward)

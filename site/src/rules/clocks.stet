@@ -4,6 +4,7 @@ import ./lens { Lens }
 import ./spacetime { Point, light_covers, moment_seen }
 import ./town
 import ./vector { Vector }
+import ./walker { Walker, is_one_step }
 
 // A clock has a face on each of its four sides. They're `depth` from its `center`.
 pub data Clock { name: Text, center: Vector, depth: F64, radius: F64 }
@@ -40,15 +41,27 @@ pub fn time_shown(hub: Point, pose: Pose) -> Int {
   moment_seen(hub, pose.point, pose.town_time)
 }
 
+// No step of hers makes any clock run backward.
+pub proof fn no_step_turns_it_back(hub: Point, before: Walker, after: Walker) {
+  require is_one_step(before, after)
+  claim time_shown(hub, Pose.of(after)) >= time_shown(hub, Pose.of(before))
+
+  spacetime.never_runs_backward(hub, before.eye, after.eye, before.town_time, after.town_time)
+}
+
 // `age` is how long the light has been on its way, and `rate` is how many seconds the clock is seen
 // to gain in one of hers.
 pub data Reading { clock: Clock, hub: Vector, time: Int, age: Int, rate: F64 }
 
 // The clocks that are on the screen with no house in the way: the tower's, and then the nearest.
 pub fn in_sight(lens: Lens) -> List<Reading> {
+  claim every reading in result { is_true_to_its_light(reading, lens.eye.pose) }
+
   eye = lens.eye
   var readings = List<Reading>()
   for clock in [tower][..] + on_posts.sorted_by(post => (post.center - eye.position).length()) {
+    invariant every reading in readings { is_true_to_its_light(reading, eye.pose) }
+
     hub = clock.hub(side_toward(eye.position - clock.center))
     is_facing_her = (eye.position - hub).dot(hub - clock.center) > 0.0
     if not (is_facing_her and lens.shows(hub) and town.is_in_plain_view(eye.position, hub)) {
@@ -66,6 +79,13 @@ pub fn in_sight(lens: Lens) -> List<Reading> {
   }
 
   readings
+}
+
+spec fn is_true_to_its_light(reading: Reading, pose: Pose) -> Bool {
+  hub = town.point_at(reading.hub)
+  reading.time + reading.age == pose.town_time
+    and light_covers(hub, pose.point, reading.age)
+    and not light_covers(hub, pose.point, reading.age - 1)
 }
 
 fn side_toward(offset: Vector) -> Vector {

@@ -1,5 +1,5 @@
 import ./eye { Eye, eye_at }
-import ./walker { Controls, Move, Walker, three_fifths, walk }
+import ./walker { Controls, Move, three_fifths, walk }
 
 fn readings(eye: Eye) -> List<Reading> { in_sight(Lens(eye, 1000.0, 600.0)) }
 
@@ -25,6 +25,24 @@ test "the rate on a clock's tag is the rate at which its hands are seen to move"
   after = readings(Eye(Pose.of(visitor)))[0]
   expect before.rate.is_near(1.99, 0.005)
   expect (F64(after.time - before.time) / 1e6).is_near(before.rate, 0.001)
+}
+
+test "from anywhere, a tag gives the time of a face that's turned to her, by that face's light" (
+  x: i8,
+  y: u8,
+  facing: walker.Heading,
+  seconds: u16,
+) {
+  spot = Vector(F64(x) / 2.5, F64(y) / 1.5, 1.7)
+  for reading in readings(eye_at(spot, north: 0, facing: facing, seconds: seconds)) {
+    outward = reading.hub - reading.clock.center
+    expect outward.length().is_near(reading.clock.depth, 1e-9) and outward.z == 0.0
+    expect outward.dot(spot - reading.hub) > 0.0
+    expect (F64(reading.time) / 1e6).is_near(
+      F64(seconds) - (reading.hub - spot).length() / 4.0,
+      1e-5,
+    )
+  }
 }
 
 test "however she walks, the tower's clock never runs backward" (moves: List<Move>) {

@@ -23,6 +23,8 @@ data Cone { axis: Vector, cosine: F64, sine: F64 }
 pub data Dot { x: F64, y: F64, scale: F64 }
 
 pub fn Lens.new(eye: Eye, width: F64, height: F64) -> Lens {
+  claim identical(result.eye, eye)
+
   focal = max(width * 0.5, height * 0.45)
   horizon = height * 0.58
   to_corner = (width / 2.0).hypot(horizon)
