@@ -24,6 +24,24 @@ test "every errand is offered to someone who stands by its giver, whichever way 
   expect errand.stops().last() is some(goal) and (visitor.spot() - goal).length() <= 6.5
 }
 
+type Wandering = List<walker.Move> where it.size <= 4
+
+test "an errand is offered to anyone who has come to rest in earshot, even against a wall" (
+  errand: Errand,
+  facing: u8,
+  moves: Wandering,
+) {
+  set_time_limit(120s)
+  var visitor = Walker()
+  _ = lead(edit visitor, errand.doorstep())
+  for _ in 0..facing { visitor.step(Controls { turn: 1000 }) }
+  for move in moves {
+    for _ in 0..2 * Int(move.ticks) { visitor.step(move.controls) }
+    while visitor.pace > 0 { visitor.step(Controls {}) }
+    expect (Offer.find(errand, visitor) is not none) == is_at(visitor, errand.start())
+  }
+}
+
 test "an errand isn't offered away from its giver" {
   expect Offer.find(:moonflower, Walker()) is none
 }

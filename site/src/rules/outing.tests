@@ -91,3 +91,101 @@ test "once a wall has stopped her, turning doesn't send her off again" {
   pass(edit outing, 2, input: Input { turn: 360 })
   expect outing.pace == 0 and outing.walker.spot().y > 172.0 and outing.walker.heading == 180_000
 }
+
+// One thing that she might do. `hurry` steers for the next stop with her own hands.
+type Deed =
+  | ask(is_demonstration: Bool)
+  | hold(Input, ticks: u8)
+  | hurry(seconds: u8)
+  | wait(seconds: u8)
+  | slide(Pace)
+  | pick(x: i8, y: u8)
+  | turn_head
+  | give_up
+
+type Deeds = List<Deed> where it.size <= 8
+
+// The errand as README.md tells it, kept with a stopwatch and a tape measure.
+data Referee {
+  stops_left: List<Vector> = [],
+  watch_left: Int = 0,
+  town_left: Int = 0,
+  is_watching: Bool = false,
+  outcome: errands.Outcome? = none,
+  has_sight: Bool = false,
+}
+
+fn Referee.interrupt(edit self) {
+  if @is_watching and @outcome == :under_way { @outcome = none }
+}
+
+fn Referee.tick(edit self, edit outing: Outing, input: Input) {
+  if input != Input {} { @interrupt() }
+  before = outing.walker.town_time
+  outing.tick(input)
+  if @outcome != :under_way { return }
+  @watch_left -= 4_000
+  @town_left -= outing.walker.town_time - before
+  if @watch_left < 0 {
+    @outcome = :late_by_watch
+  } else if @town_left < 0 {
+    @outcome = :late_in_town
+  } else if (outing.walker.spot() - @stops_left[0]).length() <= 6.5 {
+    _ = @stops_left.remove(0)
+    if @stops_left.is_empty() { @outcome = :arrived }
+    if @stops_left.is_empty() and not @is_watching { @has_sight = true }
+  }
+}
+
+fn Referee.follow(edit self, edit outing: Outing, errand: Errand, deed: Deed) {
+  match deed {
+    :ask(is_demonstration) => if Offer.find(errand, outing.walker) is some(offer) {
+      outing.accept(offer, is_demonstration)
+      self = Referee {
+        stops_left: errand.stops(),
+        watch_left: errand.watch_deadline * 1_000_000,
+        town_left: errand.town_deadline * 1_000_000,
+        is_watching: is_demonstration,
+        outcome: :under_way,
+        has_sight: @has_sight,
+      }
+    }
+    :hold(input, ticks) => for _ in 0..ticks { @tick(edit outing, input) }
+    :hurry(seconds) => if @stops_left.first() is some(stop) {
+      guide = Guide(copy stop, top_pace, :pass)
+      for _ in 0..250 * min(Int(seconds), 12) {
+        controls = guide.controls(outing.walker)
+        throttle = if controls.pace > outing.walker.pace { Throttle.faster } else { :slower }
+        @tick(edit outing, Input { throttle, turn: controls.turn })
+      }
+    }
+    :wait(seconds) => for _ in 0..250 * min(Int(seconds), 24) { @tick(edit outing, Input {}) }
+    :slide(pace) => {
+      outing.set_pace(pace)
+      @interrupt()
+    }
+    :pick(x, y) => {
+      outing.walk_to(Vector(F64(x), F64(y)))
+      @interrupt()
+    }
+    :turn_head => outing.turn_head()
+    :give_up => {
+      outing.drop_errand()
+      @outcome = none
+    }
+  }
+}
+
+test "whatever she does on an errand, it ends as a referee says" (
+  errand: Errand,
+  is_demonstration: Bool,
+  deeds: Deeds,
+) {
+  set_time_limit(120s)
+  var outing = at_doorstep(errand), referee = Referee {}
+  for deed in [Deed.ask(is_demonstration)][..] + deeds + [Deed.hurry(12)] {
+    referee.follow(edit outing, errand, deed)
+    expect outing.run?.outcome == referee.outcome
+    expect outing.sights_begun.keys() == if referee.has_sight { [errand] } else { [] }
+  }
+}

@@ -117,3 +117,21 @@ test "a sprint the wrong way is late in town, and she's told to take a shorter w
   tab.press("l")
   expect tab.texts(role(:tab))[2] == "Sights 0/4"
 }
+
+test "with no route in time she gets no offer, until she stops and asks again" {
+  set_time_limit(240s)
+  tab = open_town()
+  pick_on_map(tab, 0.0, 130.0)
+  wait(16s)
+  hold(tab, "right", 2s)
+
+  // She tears past the florist, heading away from the North End.
+  tab.type("Pace", "26500")
+  expect test_tabs.becomes_true(8s, () => tab.is_visible("Talk to the florist"))
+  tab.press("e")
+  expect tab.texts(css("dialog button")) == ["Not now", "Stop here"]
+  tab.click("Stop here")
+  wait(12s)
+  tab.press("e")
+  expect tab.texts(css("dialog button")) == ["Not now", "Show me the route", "Take the errand"]
+}
