@@ -58,15 +58,7 @@ fn finish() {
   journal.note_sight(@outing)
 }
 
-// The sights that she earned on an earlier visit began long ago.
-pub fn sights_begun() -> Map<Errand, F64> {
-  var begun = @outing.sights_begun
-  for errand in Errand.all {
-    if journal.book.has(:sight(errand)) { _ = begun.get_or_insert(errand, -600.0) }
-  }
-
-  begun
-}
+pub fn sights_begun() -> Map<Errand, F64> { @outing.sights_in_town(journal.book) }
 
 pub fn set_pace(pace: Pace) { @outing.set_pace(pace) }
 

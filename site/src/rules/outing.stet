@@ -2,6 +2,7 @@
 import ./errands { Errand, Run, is_at }
 import ./eye { Eye, Pose }
 import ./guide { Ending, Guide }
+import ./logbook { Logbook }
 import ./offers { Offer, leads_in_time }
 import ./spacetime { light_speed, million, square, squared_distance }
 import ./town
@@ -129,6 +130,25 @@ pub fn Outing.sight_earned(self) -> Errand? {
 
   run = try @run
   if run.outcome == :arrived and not @is_demonstration { run.errand } else { none }
+}
+
+// When each sight that the town has began. Those from an earlier visit began long ago.
+pub fn Outing.sights_in_town(self, book: Logbook) -> Map<Errand, F64> {
+  claim every errand: Errand {
+    result.has(errand) == (@sights_begun.has(errand) or book.has(:sight(errand)))
+  }
+
+  var begun = @sights_begun
+  for done, errand in Errand.all {
+    invariant every other: Errand {
+      begun.has(other)
+        == (@sights_begun.has(other) or (Errand.all[..done].has(other) and book.has(:sight(other))))
+    }
+
+    if book.has(:sight(errand)) { _ = begun.get_or_insert(errand, -600.0) }
+  }
+
+  begun
 }
 
 pub fn Outing.tick(edit self, input: Input) {

@@ -50,6 +50,27 @@ test "holding the up arrow gets the moonflower there in time" {
   expect tab.texts(role(:tab))[2] == "Sights 1/4"
 }
 
+test "a sight is entered once, as she arrives, and she's then free to walk on" {
+  set_time_limit(240s)
+  tab = open_town()
+  talk_to_florist(tab)
+  tab.click("Take the errand")
+  hold(tab, "up", 7s)
+  tab.press("l")
+  tab.click("Sights 1/4")
+  expect tab.texts(css("article p"))[0]
+    .starts_with("You had 32 seconds of town time, and only 11 of your own.")
+  tab.click("Erase the logbook")
+  tab.click("Erase")
+  tab.click("Close the logbook")
+
+  // The finished run is still on its card, but it doesn't count again, or let go of her keys.
+  hold(tab, "down", 2s)
+  expect text_of(tab, "#speed") == "0.0%" and tab.count(css("#errand .arrived")) == 1
+  tab.press("l")
+  expect tab.texts(role(:tab))[2] == "Sights 0/4"
+}
+
 test "dawdling loses the errand, and she can ask for it again" {
   set_time_limit(120s)
   tab = open_town()
