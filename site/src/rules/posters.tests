@@ -84,6 +84,17 @@ test "a poster isn't read through the Gate Tower, or with her back to it" {
   expect read_from(-3.5, 28.0, 12_000, facing: 180_000) is none
 }
 
+test "a poster isn't noticed through a house, or edge on" {
+  (spot, expected) = each(
+    (Vector(-9.0, 66.0), true),
+    (Vector(-14.0, 66.0), false),
+    (Vector(3.0, 59.0), true),
+    (Vector(3.0, 51.0), false),
+  )
+  eye = Eye(Pose.standing(spot, Poster.welcome.center(), 0))
+  expect is_noticed(:welcome, Lens(eye, 1000.0, 600.0)) == expected
+}
+
 test "each poster can be read from the spot that the logbook walks her to" {
   for poster in Poster.all {
     (slowest, fastest) = poster.speeds()

@@ -1,5 +1,6 @@
 import test_tabs { css, role, wait }
 import ../helpers { hold, open_town, pick_on_map, spot_on_map, talk_to_florist, text_of }
+import ../rules/offers
 
 with test_tabs
 
@@ -12,6 +13,8 @@ test "the offer gives both deadlines, and time stands still while she thinks" {
   expect tab.count(role(:dialog)) == 0
   talk_to_florist(tab)
   expect text_of(tab, "dialog dd b") == "11 s | 32 s"
+  expect tab.texts(css("dialog .watch dd")) == ["11 s until the bud opens in your hand"]
+  expect tab.texts(css("dialog .town dd")) == ["32 s until the gardener goes home"]
   before = text_of(tab, "#watch, #town-time")
   wait(3s)
   expect text_of(tab, "#watch, #town-time") == before
@@ -76,7 +79,10 @@ test "dawdling loses the errand, and she can ask for it again" {
   tab = open_town()
   talk_to_florist(tab)
   tab.click("Take the errand")
-  wait(11400ms)
+  wait(11s)
+  expect text_of(tab, "#errand b") == "11.0 s of 11 | 11.0 s of 32"
+  expect text_of(tab, status) == "Hurry to the North End. Follow the green pin."
+  wait(400ms)
   expect text_of(tab, status)
     == "Too late: the bud opens in your hand. More speed would have spared your watch."
   expect text_of(tab, "#errand b") == "over 11 s | 11.0 s of 32"
@@ -155,4 +161,20 @@ test "with no route in time she gets no offer, until she stops and asks again" {
   wait(12s)
   tab.press("e")
   expect tab.texts(css("dialog button")) == ["Not now", "Show me the route", "Take the errand"]
+}
+
+test "on her twin's errand, the card names each stop in its turn" {
+  start = offers.beside_giver(:twin)
+  offer = offers.Offer.find(:twin, start) else panic("it wasn't offered")
+  var run = Run(:twin, start), news = Set<Text>()
+  for controls in offer.route {
+    run = run.after(controls) else break
+    news.add(news_of(run, false))
+  }
+
+  expect news.keys() == [
+    "Hurry to the South End. Follow the green pin.",
+    "Hurry to your twin. Follow the green pin.",
+    "She's the older twin now, and up goes the balloon.",
+  ]
 }

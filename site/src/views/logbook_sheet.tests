@@ -39,7 +39,7 @@ test "what she catches is announced once, explained, and kept after a reload" {
   expect text_of(tab, ".frame.poster") == "WELCOME, WALKER!"
 }
 
-test "effects that show together are announced two seconds apart" {
+test "effects that show together are announced two seconds apart, and each is explained" {
   tab = open_town()
   tab.type("Pace", "8000")
 
@@ -49,6 +49,12 @@ test "effects that show together are announced two seconds apart" {
   expect tab.count(css(".toast"), showing: "The crowded view") == 0
   wait(600ms)
   expect tab.count(css(".toast"), showing: "The crowded view") == 1
+
+  // Each gets its own explanation.
+  tab.press("l")
+  pages = tab.texts(css("article p"))
+  expect pages[0].ends_with("This is the Doppler effect.")
+  expect pages[1].ends_with("This is called aberration.")
 }
 
 test "the logbook is erased only if she says so" {
