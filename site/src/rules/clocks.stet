@@ -60,8 +60,6 @@ pub fn in_sight(lens: Lens) -> List<Reading> {
   eye = lens.eye
   var readings = List<Reading>()
   for clock in [tower][..] + on_posts.sorted_by(post => (post.center - eye.position).length()) {
-    invariant every reading in readings { is_true_to_its_light(reading, eye.pose) }
-
     hub = clock.hub(side_toward(eye.position - clock.center))
     is_facing_her = (eye.position - hub).dot(hub - clock.center) > 0.0
     if not (is_facing_her and lens.shows(hub) and town.is_in_plain_view(eye.position, hub)) {

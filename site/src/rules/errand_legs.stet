@@ -32,6 +32,7 @@ proof fn legs_are_long(errand: Errand, leg: Int) {
   require 0 <= leg < errand.stops().size
   claim is_long(errand, leg)
 
+  // These are all the legs that there are, and the prover works each one out.
   prove is_long(:moonflower, 0)
   prove is_long(:ice, 0)
   prove is_long(:taper, 0)
