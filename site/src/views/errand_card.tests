@@ -93,6 +93,17 @@ test "dawdling loses the errand, and she can ask for it again" {
   expect tab.count(css("#errand")) == 0
 }
 
+test "on a phone that's held sideways, a lost errand can be closed" {
+  set_time_limit(120s)
+  tab = open_town(width: 667, height: 330)
+  talk_to_florist(tab)
+  tab.click("Take the errand")
+  wait(12s)
+  expect not tab.bounding_box("Close").overlaps(tab.bounding_box(css(".dashboard")))
+  tab.click("Close")
+  expect tab.count(css("#errand")) == 0
+}
+
 test "the route that she's shown takes the times that the offer gave" {
   set_time_limit(120s)
   tab = open_town()
