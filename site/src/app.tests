@@ -1,5 +1,7 @@
-import test_tabs { css, wait }
-import ./helpers { hold, open_town, seconds_on, text_of, three_fifths }
+import test_tabs { BoundingBox, BrowserTab, css, wait }
+import ./helpers {
+  hold, open_town, pick_on_map, seconds_on, talk_to_florist, text_of, three_fifths,
+}
 
 with test_tabs
 
@@ -146,6 +148,60 @@ test "the help lists the keys, and they do nothing while it's open" {
   tab.click("Back to the street")
   wait(1s)
   expect tab.count(css("dialog")) == 0 and text_of(tab, "#speed") == "0.0%"
+}
+
+// Phones either way up, with and without the browser's bars, and each side of where the styles
+// change.
+const windows = [
+  (320, 568), (360, 700), (640, 300), (667, 330), (780, 360), (844, 300),
+  (700, 560), (700, 561), (701, 560), (701, 561), (1000, 600),
+]
+
+fn holds(outer: BoundingBox, inner: BoundingBox) -> Bool {
+  outer.x <= inner.x
+    and inner.x + inner.width <= outer.x + outer.width
+    and outer.y <= inner.y
+    and inner.y + inner.height <= outer.y + outer.height
+}
+
+// The windows in which something overlaps, is cut off, or can't be pressed without scrolling.
+fn misfits(tab: BrowserTab) -> List<(Int, Int)> {
+  var found = List<(Int, Int)>()
+  for (width, height) in windows {
+    tab.resize(width, height)
+    wait(200ms)
+    window = BoundingBox { x: 0.0, y: 0.0, width: F64(width), height: F64(height) }
+    (cards, dashboard) = (tab.bounding_box(css(".cards")), tab.bounding_box(css(".dashboard")))
+    boxes = tab.bounding_boxes(css("h1, header button, .cards, .map, .dashboard"))
+    fits = boxes.all(box => holds(window, box) and boxes.count(other => other.overlaps(box)) == 1)
+      and tab.bounding_boxes(css(".cards button, #errand, #hint")).all(box => holds(cards, box))
+      and not (tab.is_visible(css("#pin")) and tab.bounding_box(css("#pin")).overlaps(dashboard))
+      and not tab.overflows_horizontally(css(".dashboard"))
+    if not fits { found.push((width, height)) }
+  }
+
+  found
+}
+
+test "in a window of any shape, at each stage of an errand, nothing overlaps or is cut off" {
+  set_time_limit(240s)
+  tab = open_town()
+  expect misfits(tab) == []
+  talk_to_florist(tab)
+  tab.click("Not now")
+  expect misfits(tab) == []
+  tab.press("e")
+  tab.click("Take the errand")
+  expect tab.count(css("#pin")) == 1 and misfits(tab) == []
+  wait(11s)
+  expect tab.count(css(".late_by_watch")) == 1 and misfits(tab) == []
+
+  // The cards are at their tallest with a poster in view as well.
+  pick_on_map(tab, 0.0, 61.0)
+  wait(4s)
+  tab.press("b")
+  wait(1s)
+  expect tab.count(css(".cards > *")) == 3 and misfits(tab) == []
 }
 
 test "on a phone, either way up, nothing overlaps or is cut off" {
