@@ -21,16 +21,24 @@ main { position: fixed; inset: 0; color: var(--cream) }
 #street { position: absolute; inset: 0; width: 100%; height: 100%; touch-action: none; cursor: grab }
 #street:active { cursor: grabbing }
 
-main > header {
+/* Each panel has a cell of its own, so none can cover another. */
+.panels {
   position: absolute;
-  inset: var(--edge) var(--edge) auto;
-  display: flex;
-  align-items: center;
-  gap: 0.4rem;
+  inset: var(--edge);
+  display: grid;
+  grid-template:
+    "bar bar" auto
+    "cards map" minmax(0, 1fr)
+    "dashboard dashboard" auto / minmax(0, 18.5rem) minmax(6.4rem, 1fr);
+  align-items: start;
+  gap: 0.6rem;
   pointer-events: none;
 }
 
-main > header button { pointer-events: auto; white-space: nowrap }
+.panels > :not(header), .panels > header button { pointer-events: auto }
+
+.panels > header { grid-area: bar; display: flex; align-items: center; gap: 0.4rem }
+.panels > header button { white-space: nowrap }
 #finds { color: var(--watch); font-variant-numeric: tabular-nums }
 h1 { margin: 0 auto 0 0; font-size: 1.35rem; text-shadow: 0 1px 8px var(--night) }
 
@@ -43,14 +51,7 @@ h1 { margin: 0 auto 0 0; font-size: 1.35rem; text-shadow: 0 1px 8px var(--night)
 
 .caption { color: var(--dim); font-size: 0.7rem; letter-spacing: 0.08em; text-transform: uppercase }
 
-.cards {
-  position: absolute;
-  top: calc(var(--edge) + 2.9rem);
-  left: var(--edge);
-  display: grid;
-  gap: 0.5rem;
-  width: 18.5rem;
-}
+.cards { grid-area: cards; display: grid; gap: 0.5rem; max-height: 100% }
 
 .panel { display: grid; gap: 0.45rem; padding: 0.7rem 0.9rem; font-size: 0.9rem; line-height: 1.35 }
 .panel p { margin: 0 }
@@ -71,7 +72,11 @@ kbd:not(.shortcut) { border-color: rgb(255 255 255 / 0.4); background: rgb(255 2
 @media (max-width: 700px), (max-height: 560px) {
   :root { --edge: 0.5rem }
   h1 { font-size: 1.05rem; white-space: nowrap }
-  .cards { gap: 0.35rem; width: min(16rem, 100% - 7.7rem) }
+  .panels { gap: 0.35rem }
+
+  /* What doesn't fit is scrolled to. That clips whatever is drawn outside a card. */
+  .cards { gap: 0.35rem; overflow-y: auto; border-radius: var(--radius) }
+  .cards > button { outline-offset: -4px; outline-color: var(--night) }
   .panel { gap: 0.3rem; padding: 0.5rem 0.65rem; font-size: 0.8rem }
 
   /* There's only room for the latest news. */
@@ -83,3 +88,12 @@ kbd:not(.shortcut) { border-color: rgb(255 255 255 / 0.4); background: rgb(255 2
 }
 
 @media (max-width: 700px) { .toasts { --toasts-inset: auto var(--edge) 11.5rem auto } }
+
+/* On a phone that's held sideways, the cards take the whole height above the dashboard. */
+@media (max-height: 560px) and (min-width: 560px) {
+  .panels { grid-template-areas: "cards bar" "cards map" "dashboard dashboard" }
+
+  /* The title and the news keep clear of the middle, where the tower's tag and the pin are. */
+  h1 { overflow: hidden; clip-path: inset(50%) }
+  .toasts { --toasts-inset: auto var(--edge) 5rem auto; max-width: calc(50% - 2.5rem) }
+}

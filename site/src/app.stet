@@ -55,15 +55,17 @@ view Page() {
   >
     <Street/>
     <ClockTags/>
-    if stroll.outing.run?.next_stop() is some(stop) { <GoalPin stop={stop}/> }
-    <TopBar/>
-    <div class="cards">
-      if stroll.outing.run is none { <HintCard/> }
-      <ErrandCard/>
-      if not stroll.outing.is_on_errand() { <PosterCard/> }
+    <div class="panels">
+      <TopBar/>
+      <div class="cards">
+        if stroll.outing.run is none { <HintCard/> }
+        <ErrandCard/>
+        if not stroll.outing.is_on_errand() { <PosterCard/> }
+      </div>
+      <TownMap/>
+      <Dashboard/>
     </div>
-    <TownMap/>
-    <Dashboard/>
+    if stroll.outing.run?.next_stop() is some(stop) { <GoalPin stop={stop}/> }
     match stroll.overlay {
       some(:talk(errand, offer)) => <Talk errand={errand} offer={offer}/>
       some(:logbook) => <LogbookSheet/>

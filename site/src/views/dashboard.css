@@ -1,13 +1,11 @@
 .dashboard {
-  position: absolute;
-  bottom: var(--edge);
-  left: 50%;
-  translate: -50%;
+  grid-area: dashboard;
+  justify-self: center;
   display: grid;
   grid-template-columns: 8.5rem 1fr 8.5rem;
   align-items: center;
   gap: 0.25rem 1.25rem;
-  width: min(46rem, 100% - 2 * var(--edge));
+  width: min(46rem, 100%);
   padding: 0.7rem 1.1rem;
   font-variant-numeric: tabular-nums;
   white-space: nowrap;
@@ -32,4 +30,13 @@
   .dashboard { grid-template-columns: 1fr 1fr; padding: 0.6rem 0.8rem }
   .speed { grid-column: 1 / -1; grid-row: 2 }
   .time b { font-size: 1.15rem }
+}
+
+/* On a phone that's held sideways, it's one low row. */
+@media (max-height: 560px) and (min-width: 560px) {
+  .dashboard { grid-template-columns: 7.5rem 1fr 7.5rem; column-gap: 0.5rem; padding: 0.25rem 0.8rem }
+  .time { line-height: 1.15 }
+  .time b { font-size: 1.15rem }
+  .speed { grid-column: auto; grid-row: auto; row-gap: 0 }
+  .speed b { font-size: 1.15rem }
 }

@@ -15,7 +15,7 @@ h2 { margin: 0; font-size: 1.1rem }
 .town { color: var(--town) }
 i { position: absolute; top: 100%; left: 0; height: 4px; background: currentColor }
 
-footer { display: flex; justify-content: end; gap: 0.4rem }
+footer { display: flex; flex-wrap: wrap; justify-content: end; gap: 0.4rem }
 button kbd { padding: 0 0.4em; border: 1px solid; background: none; color: inherit; box-shadow: none }
 
 @media (hover: none) { kbd { display: none } }

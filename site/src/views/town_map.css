@@ -1,4 +1,4 @@
-.map { position: absolute; top: calc(var(--edge) + 2.9rem); right: var(--edge); margin: 0; padding: 0.4rem }
+.map { grid-area: map; justify-self: end; margin: 0; padding: 0.4rem }
 svg { display: block; width: min(8.5rem, 22vh); cursor: crosshair }
 figcaption { margin: 0.2rem 0 0; color: var(--dim); font-size: 0.68rem; text-align: center }
 
@@ -16,6 +16,6 @@ figcaption { margin: 0.2rem 0 0; color: var(--dim); font-size: 0.68rem; text-ali
 #you { fill: white; stroke: var(--night); stroke-width: 1; stroke-linejoin: round }
 
 @media (max-width: 700px), (max-height: 560px) {
-  svg { width: 5.4rem }
+  svg { width: min(5.4rem, 26vh) }
   figcaption { display: none }
 }
