@@ -78,9 +78,12 @@ test "ink that shows isn't enough while the letters look too small" {
   expect read_from(-3.5, 28.0, 12_000) == :welcome
 }
 
-test "a poster isn't read through the Gate Tower, or with her back to it" {
-  expect read_from(0.0, 110.0, -12_000) is none
+test "the North End poster is read from either side, since it shows through the archway" {
+  expect read_from(0.0, 100.0, -12_000) == :farewell
   expect read_from(0.0, 150.0, 12_000, facing: 180_000) == :farewell
+}
+
+test "a poster isn't read with her back to it" {
   expect read_from(-3.5, 28.0, 12_000, facing: 180_000) is none
 }
 
