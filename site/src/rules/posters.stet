@@ -107,13 +107,9 @@ fn is_noticed(poster: Poster, lens: Lens) -> Bool {
   offset = poster.center() - eye.position
   is_square_on = offset.unit().y.abs() > 0.82
   is_before_her = offset.unit().dot(eye.forward) > 0.82
-
-  // The Gate Tower hides the poster that hangs behind it.
-  is_behind_gate = poster == :farewell and eye.position.y < F64(town.gate.north)
   offset.length() < notice_range
     and is_square_on
     and is_before_her
-    and not is_behind_gate
     and lens.shows(poster.center())
     and town.is_in_plain_view(eye.position, poster.center())
 }

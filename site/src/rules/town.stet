@@ -22,6 +22,7 @@ pub const market = Plot { west: 6, east: 38, south: 66, north: 102 }
 
 // The Gate Tower bridges the High Street, and its piers stand where she can't walk anyway.
 pub const gate = Plot { west: -6, east: 6, south: 114, north: 122 }
+const piers = [Plot { ..gate, east: -5 }, Plot { ..gate, west: 5 }]
 
 pub const wheel_yard = Plot { west: -32, east: -16, south: 96, north: 100 }
 pub const fountain = Plot { west: 20, east: 24, south: 82, north: 86 }
@@ -67,9 +68,11 @@ fn span(from: F64, to: F64, low: F64, high: F64) -> (F64, F64) {
   (min(first, second), max(first, second))
 }
 
-// Whether no house stands between two spots.
+const buildings = house_blocks[..] + piers
+
+// Whether no house, and neither pier of the gate, stands between two spots.
 pub fn is_in_plain_view(from: Vector, to: Vector) -> Bool {
-  not house_blocks.any(block => block.is_crossed(from, to, -0.1))
+  not buildings.any(plot => plot.is_crossed(from, to, -0.1))
 }
 
 // Whether she can walk straight between two spots, and stay `berth` meters from all that's in her
