@@ -136,6 +136,16 @@ test "the pin marks the goal, and points to it from the edge when she turns away
     and tab.attribute(css("#pin"), "data-side") == "right"
 }
 
+test "the pin doesn't say that the goal is ahead when it's straight behind her" {
+  set_time_limit(120s)
+  tab = open_town()
+  talk_to_florist(tab)
+  tab.click("Take the errand")
+  tab.press("b")
+  wait(1s)
+  expect tab.attribute(css("#pin"), "data-side") is some("left" | "right")
+}
+
 test "a sprint the wrong way is late in town, and she's told to take a shorter way" {
   set_time_limit(240s)
   tab = open_town()
