@@ -56,3 +56,22 @@ test "what's behind her is culled at rest, and comes into view at speed" {
   expect not lens_at(0).may_show(behind, 1.0)
   expect lens_at(110_000).may_show(behind, 1.0)
 }
+
+// Whole eighths of a turn, and her own eye's height, put points on the very line of her gaze.
+test "whatever she sees behind her lands on the rim, and never on the screen" (
+  north: Reach,
+  meters: u8,
+) {
+  for facing in 0..360_000 by 45_000 {
+    lens = lens_at(north, facing: facing)
+    for bearing in 0..360_000 by 45_000 {
+      for height in [0.0, 1.7, 9.0] {
+        point = Vector.toward(walker.radians(bearing)) * (F64(meters) + 1.0) + up * height
+        if lens.eye.see(point).offset.dot(lens.eye.forward) > 0.0 { continue }
+        dot = lens.project(point)
+        expect not lens.shows(point)
+        expect (dot.x - lens.width / 2.0).hypot(dot.y - lens.horizon).is_near(lens.rim, 1e-6)
+      }
+    }
+  }
+}
