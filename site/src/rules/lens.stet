@@ -53,8 +53,14 @@ pub fn Lens.project(self, point: Vector) -> Dot {
   seen = @eye.see(point).offset
   across = seen.dot(@eye.forward.turned_right())
   depth = seen.dot(@eye.forward)
-  off_axis = max((across * across + seen.z * seen.z).sqrt(), 1e-9)
+  off_axis = (across * across + seen.z * seen.z).sqrt()
   is_inside = depth * @rim > off_axis * @focal
+
+  // What's straight behind her is as near one side of the rim as another.
+  if not is_inside and off_axis == 0.0 {
+    return Dot { x: @width / 2.0 + @rim, y: @horizon, scale: 0.0 }
+  }
+
   scale = if is_inside { @focal / depth } else { @rim / off_axis }
   Dot {
     x: @width / 2.0 + across * scale,
