@@ -61,6 +61,17 @@ test "Space stops her even after a button has been clicked, and doesn't press th
   expect tab.attribute("Look back", "aria-pressed") == "true"
 }
 
+test "Space stops her even if she lets go of the up arrow a moment later" {
+  tab = open_town()
+  tab.key_down("up")
+  wait(1s)
+  tab.press("space")
+  wait(200ms)
+  tab.key_up("up")
+  wait(1s)
+  expect text_of(tab, "#speed") == "0.0%"
+}
+
 test "the road turns blue ahead of her and red behind" {
   tab = open_town()
   tab.type("Pace", "12000")
