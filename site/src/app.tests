@@ -72,6 +72,33 @@ test "Space stops her even if she lets go of the up arrow a moment later" {
   expect text_of(tab, "#speed") == "0.0%"
 }
 
+test "a pace that she sets holds, whichever key was down, until she presses a key again" {
+  set_time_limit(120s)
+  key = each("up", "w", "down", "right")
+  tab = open_town()
+  for way in ["Space", "Stop", "Pace"] {
+    tab.type("Pace", "3000")
+    tab.key_down(key)
+    wait(400ms)
+    match way {
+      "Space" => tab.press("space")
+      "Stop" => tab.click("Stop")
+      else => tab.type("Pace", "1010")
+    }
+
+    // A key that steers goes on steering.
+    heading = tab.attribute(css("#you"), "transform")?.cut_last(' ').1
+    tab.key_repeat(key)
+    wait(600ms)
+    tab.key_up(key)
+    expect text_of(tab, "#speed") == if way == "Pace" { "10.0%" } else { "0.0%" }
+    expect (tab.attribute(css("#you"), "transform")?.cut_last(' ').1 != heading) == (key == "right")
+  }
+
+  hold(tab, "up", 400ms)
+  expect text_of(tab, "#speed") == "32.8%"  // This is tanh(0.101 + 0.24).
+}
+
 test "the road turns blue ahead of her and red behind" {
   tab = open_town()
   tab.type("Pace", "12000")

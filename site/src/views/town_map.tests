@@ -26,6 +26,17 @@ test "a key takes the controls back from the guide, and Stop does too" {
   expect tab.count(css(".destination")) == 0 and text_of(tab, "#speed") == "0.0%"
 }
 
+test "a spot that she picks is walked to, whichever key was down" {
+  key = each("up", "down", "left")
+  tab = open_town()
+  tab.key_down(key)
+  wait(200ms)
+  pick_on_map(tab, 0.0, 160.0)
+  tab.key_repeat(key)
+  wait(400ms)
+  expect tab.count(css(".destination")) == 1
+}
+
 test "the map's arrow turns the way that each key does" {
   tab = open_town()
   hold(tab, "right", 1s)
