@@ -54,6 +54,10 @@ pub fn let_go() {
   @turn_owed = 0
 }
 
+pub fn let_go_of_throttle() {
+  @held_keys.retain(code => motion_of(code) is not some(:faster | :slower))
+}
+
 // A key that's let go in another window is never reported.
 task let_go_on_blur {
   loop {

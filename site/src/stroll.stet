@@ -60,11 +60,18 @@ fn finish() {
 
 pub fn sights_begun() -> Map<Errand, F64> { @outing.sights_in_town(journal.book) }
 
-pub fn set_pace(pace: Pace) { @outing.set_pace(pace) }
+// Her latest order stands, so a key that would undo it has to be pressed again.
+pub fn set_pace(pace: Pace) {
+  input.let_go_of_throttle()
+  @outing.set_pace(pace)
+}
 
 pub fn turn_head() { @outing.turn_head() }
 
-pub fn walk_to(spot: Vector) { @outing.walk_to(spot) }
+pub fn walk_to(spot: Vector) {
+  input.let_go()
+  @outing.walk_to(spot)
+}
 
 pub fn open(take next: Overlay) {
   input.let_go()
@@ -88,6 +95,7 @@ pub fn drop_errand() { @outing.drop_errand() }
 
 // Leaves any errand, and has the guide take her to a spot and turn her toward something.
 pub fn visit(spot: Vector, target: Vector) {
+  input.let_go()
   @outing.drop_errand()
   @outing.walk_to(spot, ending: :face(target))
   close()
