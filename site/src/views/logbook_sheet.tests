@@ -82,6 +82,17 @@ test "a hint's button walks her to where it can be followed" {
   )
 }
 
+test "the button for the clocks that disagree works before she has taken a step" {
+  set_time_limit(120s)
+  tab = open_town()
+  tab.press("l")
+  tab.click(in_row("Clocks that disagree", "Walk me there"))
+  expect test_tabs.becomes_true(
+    12s,
+    () => tab.count(css(".toast"), showing: "Clocks that disagree") == 1,
+  )
+}
+
 test "a key that's held as the logbook opens isn't stuck when it closes" {
   tab = open_town()
   tab.key_down("up")
