@@ -76,18 +76,25 @@ test "her watch counts as slow from ten seconds behind" {
   expect showing(eye_at(start, north: 0), lag: 10_000_000) == [:old_light, :slow_watch]
 }
 
-test "each lookout catches its effect before long, on a wide screen or a phone" {
-  (width, height) = each((1280.0, 800.0), (390.0, 800.0))
+test "each lookout catches its effect before long, in any window, whether or not she has walked" {
+  set_time_limit(120s)
+  seconds_walked = each(0, 2)
+  var missed = List<(Effect, F64, F64)>()
   for effect in Effect.all {
     (spot, target) = effect.lookout() else continue
-    var outing = Outing(), is_caught = false
-    pass(edit outing, 2, input: Input { throttle: :faster })
+    var outing = Outing(), windows = lens.windows.list()
+    pass(edit outing, seconds_walked, input: Input { throttle: :faster })
     outing.walk_to(spot, ending: :face(target))
     for _ in 0..50 {
       pass(edit outing, 1)
-      if is_showing(effect, Lens(outing.eye(), width, height), 1) { is_caught = true }
+      lag = outing.walker.town_time - outing.walker.watch
+      windows.retain(
+        ((width, height)) => not is_showing(effect, Lens(outing.eye(), width, height), lag)
+      )
     }
 
-    expect (effect, is_caught) == (effect, true)
+    for (width, height) in windows { missed.push((effect, width, height)) }
   }
+
+  expect missed == []
 }
