@@ -75,9 +75,10 @@ fn is_passing(tram: Int, lens: Lens) -> Bool {
   is_on_track and is_watching(lens, back, 30.0) and -6.0 < back.y - lens.eye.position.y < 0.0
 }
 
-// Where to stand for an effect that needs a place, and what to look at.
+// Where to stand for an effect that needs a place, and what to look at. None is where she starts,
+// since the clocks that disagree only count once she has walked.
 pub table Effect.lookout(self) -> (Vector, Vector)? {
-  :old_light    => (Vector(0.0, 24.0), Vector(0.0, 114.0))
+  :old_light    => (Vector(0.0, 28.0), Vector(0.0, 114.0))
   :lantern_wave => (Vector(0.0, 60.0), Vector(0.0, 114.0))
   :bent_wheel   => (Vector(-4.0, 72.0), rides.hub)
   :turned_tram  => (Vector(42.0, 80.0), Vector(54.0, 80.0))

@@ -25,7 +25,8 @@ pub data Dot { x: F64, y: F64, scale: F64 }
 pub fn Lens.new(eye: Eye, width: F64, height: F64) -> Lens {
   claim identical(result.eye, eye)
 
-  focal = max(width * 0.5, height * 0.45)
+  // The view is a right angle wide, unless that would leave too much or too little above her.
+  focal = (width * 0.5).clamp(height * 0.45, height * 1.3)
   horizon = height * 0.58
   to_corner = (width / 2.0).hypot(horizon)
   cone = cone_of(eye, to_corner.atan2(focal))
