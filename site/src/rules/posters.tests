@@ -34,6 +34,10 @@ test "a poster can be read all through its range of speeds, and not well outside
   }
 }
 
+test "the West Lane poster can be read at the slowest speed that the logbook gives" {
+  expect is_read(:hurry, Poster.hurry.speeds().0, false)
+}
+
 test "the ultraviolet poster can't be read by walking toward it" {
   for percent in 0..=99 { expect not is_read(:farewell, percent, false) }
 }
