@@ -26,7 +26,7 @@ test "a poster can be read all through its range of speeds, and not well outside
     is_looking_back = not poster.is_infrared()
     for percent in 0..=99 {
       is_readable = is_read(poster, percent, is_looking_back)
-      if slowest < percent <= fastest { expect is_readable }
+      if slowest <= percent <= fastest { expect is_readable }
 
       // Seen at a slant, the shift is weaker, so a little more speed will still do.
       if percent < slowest or percent > fastest + (100 - fastest) / 2 { expect not is_readable }
@@ -102,19 +102,30 @@ test "a poster isn't noticed through a house, or edge on" {
   expect is_noticed(:welcome, Lens(eye, 1000.0, 600.0)) == expected
 }
 
-test "each poster can be read from the spot that the logbook walks her to" {
+test "from where the logbook walks her, a poster is read all through its range, in any window" {
+  set_time_limit(120s)
+  var missed = List<(Poster, Int, F64, F64)>()
   for poster in Poster.all {
     (slowest, fastest) = poster.speeds()
-    var stroll = outing.Outing(), was_read = false
-    stroll.walk_to(poster.run_up(), ending: :face(Vector(poster.run_up().x, 400.0)))
-    outing.pass(edit stroll, 30)
-    if not poster.is_infrared() { stroll.turn_head() }
-    stroll.set_pace(((F64(slowest + fastest) / 200.0).atanh() * 10_000.0).to_int_clamped(0, 26_500))
-    for _ in 0..5_000 {
-      stroll.tick(outing.Input {})
-      if being_read(Lens(stroll.eye(), 1000.0, 600.0)) == poster { was_read = true }
-    }
+    var ready = outing.Outing()
+    ready.walk_to(poster.run_up(), ending: :face(poster.center()))
+    outing.pass(edit ready, 30)
+    if not poster.is_infrared() { ready.turn_head() }
+    for percent in [slowest, (slowest + fastest) / 2, fastest] {
+      var stroll = copy ready, windows = lens.windows.list()
+      stroll.set_pace(((F64(percent) / 100.0).atanh() * 10_000.0).to_int_clamped(0, 26_500))
+      for _ in 0..10_000 {
+        stroll.tick(outing.Input {})
 
-    expect (poster, was_read) == (poster, true)
+        // It doesn't count if she reads it while she's still getting up to speed.
+        if stroll.walker.pace != stroll.pace { continue }
+        windows.retain(((width, height)) => being_read(Lens(stroll.eye(), width, height)) != poster)
+        if windows.is_empty() { break }
+      }
+
+      for (width, height) in windows { missed.push((poster, percent, width, height)) }
+    }
   }
+
+  expect missed == []
 }
