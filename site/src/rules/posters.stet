@@ -2,8 +2,10 @@
 import ./color { Color, red_limit, violet_limit }
 import ./eye { Eye, Pose }
 import ./lens { Lens }
+import ./spacetime { million }
 import ./town
 import ./vector { Vector }
+import ./walker { eye_height }
 
 // Each hangs across a street that runs north, and is printed on both sides. `ink` is in nanometers.
 pub table Poster | place: Str | ink: F64 | x: F64 | y: F64 | width: F64 | top_line: Str
@@ -53,14 +55,27 @@ pub fn Poster.ink_seen(self, eye: Eye) -> Color? {
   color.of_wavelength(@wavelength_seen(eye))
 }
 
-// The slowest and the fastest speeds at which it shows, in percent of light's, for someone who
-// goes straight toward an infrared poster or straight away from an ultraviolet one.
+// A poster hangs overhead, so it's seen at a slant, which weakens the shift. The slowest speed has
+// to do from this many meters along the street.
+const reading_distance = 40.0
+
+// The slowest and the fastest speeds at which it can be read, in percent of light's, for someone
+// who goes toward an infrared poster or away from an ultraviolet one.
 pub fn Poster.speeds(self) -> (Int, Int) {
-  (a, b) = (speed_for(@ink / red_limit), speed_for(@ink / violet_limit))
-  (min(a, b).ceil().to_int_clamped(), max(a, b).floor().to_int_clamped())
+  (first, last) = if @is_infrared() { (red_limit, violet_limit) } else { (violet_limit, red_limit) }
+  slant = (@center().z - F64(eye_height) / F64(million)).atan2(reading_distance)
+  (
+    speed_for(@ink / first, slant).ceil().to_int_clamped(),
+    speed_for(@ink / last, 0.0).floor().to_int_clamped(),
+  )
 }
 
-fn speed_for(doppler: F64) -> F64 { 100.0 * (doppler.ln().tanh()).abs() }
+// This solves doppler = gamma × (1 + speed × cos slant) for the speed, in percent.
+fn speed_for(doppler: F64, slant: F64) -> F64 {
+  cosine = slant.cos()
+  squares = doppler * doppler + cosine * cosine
+  100.0 * ((doppler * (squares - 1.0).sqrt() - cosine) / squares).abs()
+}
 
 pub type Legibility = too_red | too_violet | too_small | legible
 

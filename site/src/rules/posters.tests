@@ -17,7 +17,7 @@ fn is_read(poster: Poster, percent: Int, is_looking_back: Bool) -> Bool {
 }
 
 test "the speeds that suit each poster" {
-  expect Poster.all.map(poster => poster.speeds()) == [(25, 67), (68, 88), (90, 96), (44, 77)]
+  expect Poster.all.map(poster => poster.speeds()) == [(25, 67), (69, 88), (90, 96), (45, 77)]
 }
 
 test "a poster can be read all through its range of speeds, and not well outside it" {

@@ -18,7 +18,7 @@ test "an empty logbook has hints, and no explanations" {
   tab.click("Posters 0/4")
   expect tab.texts(css("article .hint"))[2..] == [
     "Walk toward it at 90% to 96% of light speed.",
-    "Pass under it and look back, at 44% to 77% of light speed.",
+    "Pass under it and look back, at 45% to 77% of light speed.",
   ]
 }
 
