@@ -25,6 +25,7 @@ import ./views/town_map { TownMap }
 
 // Only a frame moves the world on, so no button or key can pass time behind a dialog.
 claim never uses Outing.tick except [stroll.advance]
+claim never uses stroll.advance except [street.animate]
 
 // The logbook gets a sight only when a run has earned it.
 claim before Logbook.add(_, entry) {
