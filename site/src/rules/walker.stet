@@ -30,7 +30,7 @@ pub type Walker {
   pub readonly heading: Heading,
   pub readonly pace: Pace = 0,
   pub readonly stride: Stride = Stride {},
-  // Both are microseconds since noon, when she set her watch by the town's clocks.
+  // Both are microseconds since six, when she set her watch by the town's clocks.
   pub readonly watch: Int = 0,
   pub readonly town_time: Int = 0,
 }
