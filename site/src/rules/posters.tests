@@ -48,14 +48,20 @@ test "at 60% of light speed, the first poster's ink arrives as blue light" {
 }
 
 // This doesn't use the Doppler formula. It compares how long a stride takes on her watch with how
-// long the poster took to give off the waves that she meets during it.
+// long the poster took to give off the waves that she meets during it. Close to the poster the
+// shift changes within a stride, so she counts for just the middle thousandth of one.
 fn wavelength_by_counting(poster: Poster, middle: Vector, stride: Stride) -> F64 {
-  half = Vector(F64(stride.east), F64(stride.north)) / 2e6
-  in_town = F64(stride.town_time()) / 1e6
+  half = Vector(F64(stride.east), F64(stride.north)) / 2e6 / 1000.0
+  in_town = F64(stride.town_time()) / 1e6 / 1000.0
   on_watch = (in_town * in_town - half.dot(half) / 4.0).sqrt()
   before = (poster.center() - (middle - half)).length()
   after = (poster.center() - (middle + half)).length()
   poster.ink * on_watch / (in_town - (after - before) / 4.0)
+}
+
+fn agrees_with_counting(poster: Poster, spot: Vector, stride: Stride) -> Bool {
+  eye = Eye(Pose { point: town.point_at(spot), town_time: 0, stride, facing: 0 })
+  (poster.wavelength_seen(eye) / wavelength_by_counting(poster, spot, stride)).is_near(1.0, 1e-5)
 }
 
 test "ink arrives at the wavelength that counting its waves gives, whichever way she goes" (
@@ -64,12 +70,12 @@ test "ink arrives at the wavelength that counting its waves gives, whichever way
   x: i8,
   y: u8,
 ) {
-  spot = Vector(F64(x), F64(y), 1.7)
-  eye = Eye(Pose { point: town.point_at(spot), town_time: 0, stride, facing: 0 })
-  expect (poster.wavelength_seen(eye) / wavelength_by_counting(poster, spot, stride)).is_near(
-    1.0,
-    0.001,
-  )
+  expect agrees_with_counting(poster, Vector(F64(x), F64(y), 1.7), stride)
+}
+
+test "it does so even right under the poster, at the longest of strides" {
+  stride = Stride { east: -184_784, north: 162_018 }
+  expect agrees_with_counting(:welcome, Vector(-4.0, 49.0, 1.7), stride)
 }
 
 fn read_from(x: F64, y: F64, north: Int, facing: Int = 0) -> Poster? {
