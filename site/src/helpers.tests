@@ -1,5 +1,9 @@
 // Steps that the page's tests share.
+import json
 import test_tabs { BrowserTab, css, open_blank_tab, wait }
+import ./rules/eye { Pose }
+import ./rules/logbook { Entry, Find, Logbook }
+import ./rules/walker { Walker }
 
 // A hair over 60% of light speed, where the Lorentz factor is 1.25 and the Doppler factor is 2.
 pub const three_fifths = "6935"
@@ -55,4 +59,11 @@ pub fn talk_to_florist(tab: BrowserTab) {
   tab.press("space")
   wait(1200ms)
   tab.click("Talk to the florist")
+}
+
+// Saves a logbook with just these finds, as another tab or an earlier visit would have.
+pub fn save_logbook(tab: BrowserTab, finds: [Find]) {
+  var book = Logbook()
+  for find in finds { book.add(Entry { find, pose: Pose.of(Walker()) }) }
+  tab.store(:local, "logbook", json.encode(book))
 }
