@@ -20,7 +20,8 @@ article { display: grid; align-content: start; justify-items: start; gap: 0.3rem
 h3 { margin: 0.3rem 0 0; font: 700 1.15rem var(--font-heading) }
 p { margin: 0; font-size: 0.9rem; line-height: 1.45 }
 small { color: var(--watch) }
-.hint { color: var(--dim) }
+.hint, .preface { color: var(--dim) }
+.preface { grid-column: 1 / -1; margin-bottom: -0.75rem }
 
 .frame { display: grid; place-content: center; width: 100%; aspect-ratio: 16 / 9; border-radius: 10px; text-align: center }
 .blank { border: 1.5px dashed rgb(255 255 255 / 0.2); color: var(--dim); font-size: 0.85rem }

@@ -59,7 +59,12 @@ pub view LogbookSheet() {
     </tabs.Tabs>
     <tabs.Panel id="chapters" class="pages">
       match @chapter {
-        :effects => for effect in Effect.all { <EffectPage effect={effect}/> }
+        :effects => {
+          <p class="preface">
+            "Effects are caught one at a time, two seconds apart, so a short dash may miss some."
+          </p>
+          for effect in Effect.all { <EffectPage effect={effect}/> }
+        }
         :posters => for poster in Poster.all { <PosterPage poster={poster}/> }
         :sights => for errand in Errand.all { <SightPage errand={errand}/> }
       }

@@ -15,7 +15,10 @@ test "an empty logbook has hints, and no explanations" {
   expect tab.texts(role(:tab)) == ["Effects 0/14", "Posters 0/4", "Sights 0/4"]
   expect tab.count(css("article .hint")) == 14 and tab.count(css("article canvas")) == 0
   expect tab.is_disabled("Erase the logbook")
+  expect text_of(tab, ".preface")
+    == "Effects are caught one at a time, two seconds apart, so a short dash may miss some."
   tab.click("Posters 0/4")
+  expect tab.count(css(".preface")) == 0
   expect tab.texts(css("article .hint"))[2..] == [
     "Walk toward it at 90% to 96% of light speed.",
     "Pass under it and look back, at 45% to 77% of light speed.",
