@@ -1,6 +1,9 @@
 import test_tabs { css, role, wait }
 import ../helpers { hold, open_town, pick_on_map, spot_on_map, talk_to_florist, text_of }
-import ../rules/offers
+import ../rules/errands { Errand }
+import ../rules/offers { Offer }
+import ../rules/outing { at_doorstep }
+import ../rules/walker { Controls }
 
 with test_tabs
 
@@ -186,7 +189,7 @@ test "with no route in time she gets no offer, until she stops and asks again" {
 
 test "on her twin's errand, the card names each stop in its turn" {
   start = offers.beside_giver(:twin)
-  offer = offers.Offer.find(:twin, start) else panic("it wasn't offered")
+  offer = Offer.find(:twin, start) else panic("it wasn't offered")
   var run = Run(:twin, start), news = Set<Text>()
   for controls in offer.route {
     run = run.after(controls) else break
@@ -198,4 +201,24 @@ test "on her twin's errand, the card names each stop in its turn" {
     "Hurry to your twin. Follow the green pin.",
     "She's the older twin now, and up goes the balloon.",
   ]
+}
+
+// She takes the errand at its giver's doorstep, stands for a while, and follows the checked route.
+fn run_after_standing(errand: Errand, ticks: Int) -> Run {
+  start = at_doorstep(errand).walker
+  offer = Offer.find(errand, start) else panic("it wasn't offered")
+  var run = Run(errand, start)
+  for controls in List.filled(ticks, Controls {}) + offer.route {
+    run = run.after(controls) else break
+  }
+
+  run
+}
+
+test "if a wait makes her late in town on the checked route, she's told not to linger" {
+  late = run_after_standing(:ice, 4_640 / 4)
+  expect in_seconds(late.watch_taken()) == "10.9 s"
+  expect news_of(late, false)
+    == "Too late: the water is shut off. Don't linger, and take the shortest way."
+  expect run_after_standing(:ice, 4_400 / 4).outcome == :arrived
 }
