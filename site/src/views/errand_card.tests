@@ -1,9 +1,11 @@
 import test_tabs { css, role, wait }
 import ../helpers { hold, open_town, pick_on_map, spot_on_map, talk_to_florist, text_of }
 import ../rules/errands { Errand }
+import ../rules/guide { Guide }
 import ../rules/offers { Offer }
 import ../rules/outing { at_doorstep }
-import ../rules/walker { Controls }
+import ../rules/vector { Vector }
+import ../rules/walker { Controls, Walker, top_pace }
 
 with test_tabs
 
@@ -221,4 +223,40 @@ test "if a wait makes her late in town on the checked route, she's told not to l
   expect news_of(late, false)
     == "Too late: the water is shut off. Don't linger, and take the shortest way."
   expect run_after_standing(:ice, 4_400 / 4).outcome == :arrived
+}
+
+// She stands for some ticks, sprints toward the south-west corner for some, and then does her best.
+fn run_with_mistakes(errand: Errand, start: Walker, standing: Int, straying: Int) -> Run {
+  var run = Run(errand, start)
+  for _ in 0..standing { run = run.after(Controls {}) else break }
+  astray = Guide(Vector(-44.0, 0.0), top_pace, :pass)
+  for _ in 0..straying { run = run.after(astray.controls(run.latest)) else break }
+  for stop in errand.stops() {
+    guide = Guide(stop, top_pace, :pass)
+    while run.next_stop() == stop { run = run.after(guide.controls(run.latest)) else break }
+  }
+
+  run
+}
+
+test "however she came to be late in town, the advice names her mistake, and following it works" {
+  set_time_limit(120s)
+  var causes = Set<(Bool, Bool)>()
+  for errand in Errand.all {
+    start = at_doorstep(errand).walker
+    expect run_with_mistakes(errand, start, 0, 0).outcome == :arrived
+    for standing in 0..2_000 by 40 {
+      for straying in [0, 600, 1_200] {
+        run = run_with_mistakes(errand, start, standing, straying)
+        if run.outcome != :late_in_town { continue }
+        causes.add((standing > 0, straying > 0))
+        advice = news_of(run, false)
+        if standing > 0 { expect advice.contains("Don't linger") }
+        if straying > 0 { expect advice.contains("take the shortest way") }
+      }
+    }
+  }
+
+  // Each mistake was enough by itself, and they were tried together too.
+  expect causes.size == 3
 }
