@@ -53,7 +53,7 @@ fn news_of(run: Run, is_demonstration: Bool) -> Text {
     :arrived if is_demonstration => "That's the way. Now try it yourself."
     :arrived => story.ending
     :late_by_watch => "Too late: {story.on_watch}. More speed would have spared your watch."
-    :late_in_town => "Too late: {story.in_town}. Only a shorter way saves much town time."
+    :late_in_town => "Too late: {story.in_town}. Don't linger, and take the shortest way."
   }
 }
 

@@ -151,7 +151,7 @@ test "the pin doesn't say that the goal is ahead when it's straight behind her" 
   expect tab.attribute(css("#pin"), "data-side") is some("left" | "right")
 }
 
-test "a sprint the wrong way is late in town, and she's told to take a shorter way" {
+test "a sprint the wrong way is late in town, and she's told to take the shortest way" {
   set_time_limit(240s)
   tab = open_town()
   tab.press("l")
@@ -165,7 +165,7 @@ test "a sprint the wrong way is late in town, and she's told to take a shorter w
   hold(tab, "left", 400ms)
   hold(tab, "up", 8s)
   expect text_of(tab, status)
-    == "Too late: the water is shut off. Only a shorter way saves much town time."
+    == "Too late: the water is shut off. Don't linger, and take the shortest way."
   expect text_of(tab, "#errand .town b") == "over 24 s"
   tab.press("l")
   expect tab.texts(role(:tab))[2] == "Sights 0/4"
