@@ -27,6 +27,10 @@ import ./views/town_map { TownMap }
 claim never uses Outing.tick except [stroll.advance]
 claim never uses stroll.advance except [street.animate]
 
+// The visit is started over only once she has agreed, and the logbook is erased only with it.
+claim before stroll.start_over() { last dialog.confirm returned true }
+claim never uses journal.erase except [stroll.start_over]
+
 // The logbook gets a sight only when a run has earned it.
 claim before Logbook.add(_, entry) {
   if entry.find is :sight(errand) { Outing.sight_earned returned some(errand) }

@@ -67,3 +67,10 @@ pub fn save_logbook(tab: BrowserTab, finds: [Find]) {
   for find in finds { book.add(Entry { find, pose: Pose.of(Walker()) }) }
   tab.store(:local, "logbook", json.encode(book))
 }
+
+// Opens the logbook, asks to erase it, and presses a button in answer.
+pub fn ask_to_erase(tab: BrowserTab, answer: Str) {
+  tab.press("l")
+  tab.click("Erase the logbook")
+  tab.click(answer)
+}

@@ -36,4 +36,14 @@ fn enter(find: Find, pose: Pose, news: Str) {
   toasts.show(news, kind: :success)
 }
 
-pub fn erase() { @slot.set(Logbook()) }
+pub fn erase() {
+  @slot.set(Logbook())
+  @spotter = Spotter()
+  dismiss_news()
+}
+
+// widgets/toasts has no call that clears its list, so this presses each toast's ×, last first.
+fn dismiss_news() {
+  crosses = ".toast button"
+  for index in reverse 0..Window.find(crosses, "").size { Window.click_match(crosses, index) }
+}

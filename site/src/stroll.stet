@@ -80,6 +80,15 @@ pub fn open(take next: Overlay) {
 
 pub fn close() { @overlay = none }
 
+// Erases the logbook, and leaves everything as it is on a first visit.
+pub fn start_over() {
+  journal.erase()
+  input.let_go()
+  @outing = Outing()
+  @spare_time = 0
+  close()
+}
+
 // The world stands still while they talk, so the offer's route starts from just where she is.
 pub fn talk() {
   errand = @giver_nearby else return

@@ -1,5 +1,7 @@
 import test_tabs { css, role, wait }
-import ../helpers { hold, open_town, pick_on_map, spot_on_map, talk_to_florist, text_of }
+import ../helpers {
+  hold, open_town, pick_on_map, save_logbook, spot_on_map, talk_to_florist, text_of,
+}
 import ../rules/errands { Errand }
 import ../rules/guide { Guide }
 import ../rules/offers { Offer }
@@ -68,9 +70,8 @@ test "a sight is entered once, as she arrives, and she's then free to walk on" {
   tab.click("Sights 1/4")
   expect tab.texts(css("article p"))[0]
     .starts_with("You had 32 seconds of town time, and only 11 of your own.")
-  tab.click("Erase the logbook")
-  tab.click("Erase")
   tab.click("Close the logbook")
+  save_logbook(tab, [])
 
   // The finished run is still on its card, but it doesn't count again, or let go of her keys.
   hold(tab, "down", 2s)

@@ -33,8 +33,12 @@ fn tally(chapter: Chapter) -> Text {
 action ask_to_erase() {
   skip if running
 
-  if await dialog.confirm("Erase your logbook?", accept: "Erase", is_destructive: true) {
-    journal.erase()
+  if await dialog.confirm(
+    "Erase your logbook and start over?",
+    accept: "Erase",
+    is_destructive: true,
+  ) {
+    stroll.start_over()
   }
 }
 

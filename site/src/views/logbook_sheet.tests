@@ -65,6 +65,7 @@ test "the logbook is erased only if she says so" {
   walk_briskly(tab)
   tab.press("l")
   tab.click("Erase the logbook")
+  expect tab.is_visible("Erase your logbook and start over?")
   tab.click("Cancel")
   expect text_of(tab, "#finds") == "2/22"
   tab.click("Erase the logbook")
