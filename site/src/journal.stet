@@ -1,6 +1,7 @@
 // The logbook that this browser keeps, and the watch for things to put in it.
 import storage
 import widgets/toasts
+import ./rules/errands { Errand }
 import ./rules/eye { Pose }
 import ./rules/lens { Lens }
 import ./rules/logbook { Entry, Find, Logbook }
@@ -16,6 +17,9 @@ pub live book = @slot.value
 
 var spotter = Spotter()
 
+// The sights that weren't in the logbook when she earned them, and so weren't standing until then.
+pub var new_sights = Set<Errand>()
+
 pub fn look_around(lens: Lens, visitor: Walker) {
   if posters.being_read(lens) is some(poster) {
     enter(:poster(poster), lens.eye.pose, "Poster read: “{poster.words()}”")
@@ -27,6 +31,7 @@ pub fn look_around(lens: Lens, visitor: Walker) {
 
 pub fn note_sight(outing: Outing) {
   errand = outing.sight_earned() else return
+  if not @book.has(:sight(errand)) { @new_sights.add(errand) }
   enter(:sight(errand), outing.eye().pose, "A new sight is in your logbook.")
 }
 
@@ -39,6 +44,7 @@ fn enter(find: Find, pose: Pose, news: Str) {
 pub fn erase() {
   @slot.set(Logbook())
   @spotter = Spotter()
+  @new_sights = Set<Errand>()
   dismiss_news()
 }
 

@@ -58,7 +58,9 @@ fn finish() {
   journal.note_sight(@outing)
 }
 
-pub fn sights_begun() -> Map<Errand, F64> { @outing.sights_in_town(journal.book) }
+pub fn sights_begun() -> Map<Errand, F64> {
+  @outing.sights_in_town(journal.book, journal.new_sights)
+}
 
 // Her latest order stands, so a key that would undo it has to be pressed again.
 pub fn set_pace(pace: Pace) {

@@ -1,6 +1,6 @@
-import test_tabs { BrowserTab, css, wait }
+import test_tabs { BrowserTab, becomes_true, css, wait }
 import ./helpers {
-  ask_to_erase, hold, open_town, pick_on_map, spot_on_map, talk_to_florist, text_of,
+  ask_to_erase, hold, open_town, pick_on_map, save_logbook, spot_on_map, talk_to_florist, text_of,
 }
 
 with test_tabs
@@ -10,10 +10,8 @@ fn everything(tab: BrowserTab) -> Text {
   "{tab.screen()} {tab.value("Pace")} {tab.attribute(css("#you"), "transform") else "no arrow"}"
 }
 
-fn is_flower_ahead(tab: BrowserTab) -> Bool {
-  petal = tab.color_at(css("#street"), 500.0, 250.0)
-  min(petal.r, min(petal.g, petal.b)) > 230
-}
+// The grown flower's petals and its yellow heart all have far more red than the wall behind them.
+fn is_flower_ahead(tab: BrowserTab) -> Bool { tab.color_at(css("#street"), 500.0, 250.0).r > 180 }
 
 test "after an erase she's back at the start, and the last pupil's flower is gone" {
   set_time_limit(240s)
@@ -130,4 +128,69 @@ test "an erase that's refused, or is another tab's, leaves her walk and her wait
   finds = text_of(tab, "#finds")
   wait(200ms)
   expect text_of(tab, "#finds") != finds
+}
+
+// The guide points her up the street, she sprints, and it brings her to rest before the flower.
+fn run_moonflower(tab: BrowserTab) {
+  tab.click("Take the errand")
+  pick_on_map(tab, 0.0, 159.0)
+  wait(2s)
+  tab.type("Pace", "26500")
+  expect becomes_true(10s, () => spot_on_map(tab).1 > 132.0)
+  pick_on_map(tab, 0.0, 159.0)
+  expect becomes_true(5s, () => tab.count(css("#errand .arrived")) == 1)
+  expect becomes_true(5s, () => text_of(tab, "#speed") == "0.0%")
+}
+
+// Whether the flower is up, at first and after each change, in the next twelve seconds.
+fn flower_changes(tab: BrowserTab) -> List<Bool> {
+  var changes: List<Bool> = [is_flower_ahead(tab)]
+  for _ in 0..12 {
+    wait(1s)
+    is_up = is_flower_ahead(tab)
+    if changes.last() != is_up { changes.push(is_up) }
+  }
+
+  changes
+}
+
+fn return_to_florist(tab: BrowserTab) {
+  tab.press("l")
+  tab.click("Sights 1/4")
+  tab.click("Walk me to the florist")
+  wait(19s)
+  tab.press("e")
+}
+
+test "the moonflower grows each time that she earns it, and still stands after a demonstration" {
+  set_time_limit(360s)
+  news = css(".toast", showing: "A new sight")
+  tab = open_town()
+  talk_to_florist(tab)
+  run_moonflower(tab)
+  expect tab.count(news) == 1 and flower_changes(tab) == [false, true]
+  return_to_florist(tab)
+  run_moonflower(tab)
+  expect tab.count(news) == 0 and flower_changes(tab) == [true, false, true]
+  return_to_florist(tab)
+  tab.click("Show me the route")
+  wait(9s)
+  expect text_of(tab, "#errand .arrived") == "That's the way. Now try it yourself."
+
+  // The route carries her right up to the flower, so she steps away and looks back.
+  pick_on_map(tab, 0.0, 158.0)
+  tab.press("b")
+  wait(6s)
+  expect flower_changes(tab) == [true]
+}
+
+test "a sight from an earlier visit stands until the light of its new beginning reaches her" {
+  set_time_limit(240s)
+  tab = open_town()
+  save_logbook(tab, [:sight(:moonflower)])
+  tab.reload()
+  talk_to_florist(tab)
+  run_moonflower(tab)
+  expect tab.count(css(".toast"), showing: "A new sight") == 0
+  expect flower_changes(tab) == [true, false, true]
 }

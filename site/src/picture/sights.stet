@@ -6,7 +6,7 @@ import ../rules/eye { Eye }
 import ../rules/vector { Vector, up }
 import ./shapes { Part, Prop, Wall, ball, face, halo, lit_face, rod, south, walls_around }
 
-// `begun` has the town time, in seconds, at which each errand was done.
+// `begun` has the town time, in seconds, at which each sight began.
 pub fn all(begun: Map<Errand, F64>, eye: Eye) -> List<Prop> {
   var props = List<Prop>()
   for errand, time in begun {

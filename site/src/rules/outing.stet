@@ -4,7 +4,7 @@ import ./eye { Eye, Pose }
 import ./guide { Ending, Guide }
 import ./logbook { Logbook }
 import ./offers { Offer, leads_in_time }
-import ./spacetime { light_speed, million, square, squared_distance }
+import ./spacetime { light_covers, light_speed, million, moment_seen, square, squared_distance }
 import ./town
 import ./vector { Vector }
 import ./walker { Controls, Pace, Turn, Walker, is_one_step, top_pace }
@@ -15,6 +15,11 @@ pub type Throttle = faster | steady | slower
 pub data Input { throttle: Throttle = :steady, turn: Turn = 0 }
 
 type Pilot = herself | guide(Guide) | route(controls: List<Controls>, next: Size)
+
+pub data Beginning { errand: Errand, town_time: Int }
+
+// The town time at which a sight from an earlier visit began.
+const long_ago = -600 * million
 
 const guided_pace = 16_000
 const half_turn = walker.full_turn / 2
@@ -30,8 +35,8 @@ pub type Outing {
   // The errand that she's on, or has just finished.
   pub readonly run: Run? = none,
   pub readonly is_demonstration: Bool = false,
-  // The town time, in seconds, at which she first did each errand.
-  pub readonly sights_begun: Map<Errand, F64> = Map(),
+  // Every beginning of a sight in this visit. She may still be seeing one that isn't the latest.
+  pub readonly sights_begun: List<Beginning> = [],
   glance: Int = 0,
   pilot: Pilot = :herself,
 }
@@ -132,20 +137,47 @@ pub fn Outing.sight_earned(self) -> Errand? {
   if run.outcome == :arrived and not @is_demonstration { run.errand } else { none }
 }
 
-// When each sight that the town has began. Those from an earlier visit began long ago.
-pub fn Outing.sights_in_town(self, book: Logbook) -> Map<Errand, F64> {
-  claim every errand: Errand {
-    result.has(errand) == (@sights_begun.has(errand) or book.has(:sight(errand)))
+// The town time at which an errand's sight began, as she sees it now. `is_old` says that it was
+// already standing before she had earned it in this visit.
+pub fn Outing.beginning_seen(self, errand: Errand, is_old: Bool) -> Int? {
+  // She never sees a beginning before its light has reached her.
+  claim if result is some(town_time) {
+    (is_old and town_time == long_ago)
+      or (@sights_begun.has(Beginning { errand, town_time }) and @has_light_from(errand, town_time))
   }
 
-  var begun = @sights_begun
-  for done, errand in Errand.all {
-    invariant every other: Errand {
-      begun.has(other)
-        == (@sights_begun.has(other) or (Errand.all[..done].has(other) and book.has(:sight(other))))
+  // She sees the latest whose light has, and until there's one, an old sight goes on as it was.
+  claim every begun in @sights_begun {
+    if begun.errand == errand and @has_light_from(errand, begun.town_time) {
+      result is some(town_time) and town_time >= begun.town_time
     }
+  }
 
-    if book.has(:sight(errand)) { _ = begun.get_or_insert(errand, -600.0) }
+  claim if is_old { result is not none }
+
+  seen = moment_seen(town.point_at(errand.sight()), @walker.eye, @walker.town_time)
+  latest = @sights_begun
+    .filter(begun => begun.errand == errand and begun.town_time <= seen)
+    .max_by(begun => begun.town_time)
+  if latest is some(begun) { begun.town_time } else if is_old { long_ago } else { none }
+}
+
+spec fn Outing.has_light_from(self, errand: Errand, town_time: Int) -> Bool {
+  light_covers(town.point_at(errand.sight()), @walker.eye, @walker.town_time - town_time)
+}
+
+// When each sight that she can see began, in seconds. Those in the logbook are old, apart from the
+// `new_sights`, which this visit put there.
+pub fn Outing.sights_in_town(self, book: Logbook, new_sights: Set<Errand>) -> Map<Errand, F64> {
+  claim every errand: Errand {
+    seen = @beginning_seen(errand, book.has(:sight(errand)) and not new_sights.has(errand))
+    identical(result.get(errand), seen.map(time => F64(time) / F64(million)))
+  }
+
+  var begun = Map<Errand, F64>()
+  for errand in Errand.all {
+    is_old = book.has(:sight(errand)) and not new_sights.has(errand)
+    if @beginning_seen(errand, is_old) is some(time) { begun[errand] = F64(time) / F64(million) }
   }
 
   begun
@@ -166,11 +198,12 @@ pub fn Outing.tick(edit self, input: Input) {
     none => @run is none
   }
 
-  // A sight begins in the very step that earns it, and in no other. None is ever taken away.
-  claim every errand: Errand {
-    @sights_begun.has(errand)
-      == ((old @sights_begun).has(errand)
-        or (old @is_on_errand() and @sight_earned() == errand and @run?.latest == @walker))
+  // A sight begins in each step that earns it, and in no other. None is ever taken away.
+  claim if old @is_on_errand() and @sight_earned() is some(errand) {
+    @run?.latest == @walker
+      and @sights_begun == old @sights_begun + [Beginning { errand, town_time: @walker.town_time }]
+  } else {
+    @sights_begun == old @sights_begun
   }
 
   turn = if @is_looking_back { glance_step } else { -glance_step }
@@ -213,7 +246,7 @@ fn Outing.end_errand(edit self) {
   @pilot = :herself
   @pace = 0
   errand = @sight_earned() else return
-  _ = @sights_begun.get_or_insert(errand, @eye().seconds)
+  @sights_begun.push(Beginning { errand, town_time: @walker.town_time })
   @walk_to(errand.viewpoint(), ending: :face(errand.sight()))
 }
 

@@ -1,9 +1,11 @@
+import ./errands { Outcome }
+
 pub fn pass(edit outing: Outing, seconds: Int, input: Input = Input {}) {
   for _ in 0..seconds * 250 { outing.tick(input) }
 }
 
-pub fn at_doorstep(errand: Errand) -> Outing {
-  var outing = Outing()
+pub fn at_doorstep(errand: Errand, take from: Outing = Outing()) -> Outing {
+  var outing = from
   outing.walk_to(errand.doorstep(), ending: :face(errand.start()))
   pass(edit outing, 25)
   outing
@@ -64,24 +66,78 @@ test "looking back turns her view, and not her path" {
   expect outing.eye().forward.y.is_near(-1.0, 1e-9) and outing.walker.spot().y > 28.0
 }
 
+// Takes an errand where she stands, and steers it by hand until the run is over.
+pub fn run_herself(edit outing: Outing, errand: Errand) {
+  outing.accept(offer_to(outing, errand), false)
+  for stop in errand.stops() {
+    guide = Guide(stop, top_pace, :pass)
+    while outing.run?.next_stop() == stop {
+      controls = guide.controls(outing.walker)
+      outing.set_pace(controls.pace)
+      outing.tick(Input { turn: controls.turn })
+    }
+  }
+}
+
 test "an errand that she runs herself opens its sight, and she's turned to see it" {
   for errand in Errand.all {
     var outing = at_doorstep(errand)
-    outing.accept(offer_to(outing, errand), false)
-    for stop in errand.stops() {
-      guide = Guide(stop, top_pace, :pass)
-      while outing.run?.next_stop() == stop {
-        controls = guide.controls(outing.walker)
-        outing.set_pace(controls.pace)
-        outing.tick(Input { turn: controls.turn })
-      }
-    }
-
+    run_herself(edit outing, errand)
     pass(edit outing, 15)
-    expect outing.sights_begun.keys() == [errand] and outing.destination() is none
+    expect outing.sights_begun.map(begun => begun.errand) == [errand]
+    expect outing.destination() is none
     expect outing.eye().forward.dot((errand.sight().on_ground() - outing.walker.spot()).unit())
       > 0.999
   }
+}
+
+// Goes on for 15 s from her arrival. She has to see `before` until its light has had time to come,
+// by a tape measure, and the new beginning from then on. Returns how long that took in town.
+fn watch_it_begin(edit outing: Outing, errand: Errand, is_old: Bool, before: Int?) -> F64 {
+  arrival = outing.walker.town_time
+  var delay = 0.0
+  for _ in 0..15 * 250 {
+    since = F64(outing.walker.town_time - arrival) / 1e6
+    has_come = 4.0 * since >= (errand.sight() - outing.eye().position).length()
+    expect outing.beginning_seen(errand, is_old) == if has_come { some(arrival) } else { before }
+    if not has_come { delay = since }
+    outing.tick(Input {})
+  }
+
+  delay
+}
+
+test "each arrival begins a sight again, and until its light comes she sees it as it was" {
+  set_time_limit(120s)
+  is_old = each(false, true)
+  for errand in Errand.all {
+    var outing = Outing(), before = if is_old { some(long_ago) } else { none }
+    for _ in 0..3 {
+      outing = at_doorstep(errand, from: outing)
+      run_herself(edit outing, errand)
+      arrival = outing.walker.town_time
+      expect 1.0 < watch_it_begin(edit outing, errand, is_old, before) < 15.0
+      before = arrival
+    }
+
+    // A demonstration and a lost run leave it alone, and no other sight has begun.
+    for is_demonstration in [true, false] {
+      outing = at_doorstep(errand, from: outing)
+      outing.accept(offer_to(outing, errand), is_demonstration)
+      pass(edit outing, 35)
+      expect outing.run?.outcome == if is_demonstration { Outcome.arrived } else { :late_by_watch }
+      expect outing.beginning_seen(errand, is_old) == before
+    }
+
+    expect outing.sights_in_town(Logbook(), Set()).keys() == [errand]
+  }
+}
+
+test "old fireworks go on for about seven seconds after she has earned them again" {
+  var outing = at_doorstep(:taper)
+  run_herself(edit outing, :taper)
+  expect watch_it_begin(edit outing, :taper, true, long_ago).round() == 7.0
+  expect (Errand.taper.sight() - outing.eye().position).length().round() == 29.0
 }
 
 test "once a wall has stopped her, turning doesn't send her off again" {
@@ -111,8 +167,8 @@ data Referee {
   watch_left: Int = 0,
   town_left: Int = 0,
   is_watching: Bool = false,
-  outcome: errands.Outcome? = none,
-  has_sight: Bool = false,
+  outcome: Outcome? = none,
+  arrivals: List<Int> = [],
 }
 
 fn Referee.interrupt(edit self) {
@@ -133,7 +189,7 @@ fn Referee.tick(edit self, edit outing: Outing, input: Input) {
   } else if (outing.walker.spot() - @stops_left[0]).length() <= 6.5 {
     _ = @stops_left.remove(0)
     if @stops_left.is_empty() { @outcome = :arrived }
-    if @stops_left.is_empty() and not @is_watching { @has_sight = true }
+    if @stops_left.is_empty() and not @is_watching { @arrivals.push(outing.walker.town_time) }
   }
 }
 
@@ -147,7 +203,7 @@ fn Referee.follow(edit self, edit outing: Outing, errand: Errand, deed: Deed) {
         town_left: errand.town_deadline * 1_000_000,
         is_watching: is_demonstration,
         outcome: :under_way,
-        has_sight: @has_sight,
+        arrivals: @arrivals,
       }
     }
     :hold(input, ticks) => for _ in 0..ticks { @tick(edit outing, input) }
@@ -186,6 +242,6 @@ test "whatever she does on an errand, it ends as a referee says" (
   for deed in [Deed.ask(is_demonstration)][..] + deeds + [Deed.hurry(12)] {
     referee.follow(edit outing, errand, deed)
     expect outing.run?.outcome == referee.outcome
-    expect outing.sights_begun.keys() == if referee.has_sight { [errand] } else { [] }
+    expect outing.sights_begun == referee.arrivals.map(town_time => Beginning { errand, town_time })
   }
 }
