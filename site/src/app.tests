@@ -267,6 +267,14 @@ test "in a window of any shape, at each stage of an errand, nothing overlaps or 
   expect tab.count(css(".cards > *")) == 3 and misfits(tab) == []
 }
 
+test "the welcome card fits in a window of any shape when it tells of an unreadable logbook" {
+  set_time_limit(120s)
+  tab = open_town()
+  tab.store(:local, "logbook", "dragon")
+  tab.reload()
+  expect tab.has_text(css("#hint"), "couldn't be read") and misfits(tab) == []
+}
+
 test "on a phone, either way up, nothing overlaps or is cut off" {
   (width, height) = each((360, 700), (780, 360))
   tab = open_town(width: width, height: height)

@@ -15,6 +15,11 @@ live slot = storage.slot("logbook", Logbook())
 
 pub live book = @slot.value
 
+// If there's no room to save, text that can't be read is still there after an erase.
+var has_erased = false
+
+pub live is_unreadable = @slot.is_unreadable and not @has_erased
+
 var spotter = Spotter()
 
 // The sights that weren't in the logbook when she earned them, and so weren't standing until then.
@@ -43,6 +48,7 @@ fn enter(find: Find, pose: Pose, news: Str) {
 
 pub fn erase() {
   @slot.set(Logbook())
+  @has_erased = true
   @spotter = Spotter()
   @new_sights = Set<Errand>()
   dismiss_news()

@@ -17,6 +17,9 @@ pub view HintCard() {
         "Hold "<kbd>"↑"</kbd>" to speed up. Steer with "<kbd>"←"</kbd>" "<kbd>"→"</kbd>
       </p>
       <p class="muted with-touch">"Slide the pace up, and drag the view to steer."</p>
+      if journal.is_unreadable {
+        <p>"Your saved logbook couldn't be read, so this is a new one."</p>
+      }
     } else if journal.book.next_effect() is some(effect) {
       <span class="caption">"Try this"</span>
       <Hint effect={effect}/>

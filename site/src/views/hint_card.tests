@@ -1,5 +1,5 @@
 import test_tabs { BrowserTab, becomes_true, css }
-import ../helpers { open_town, save_logbook, text_of }
+import ../helpers { ask_to_erase, hold, open_town, save_logbook, text_of }
 import ../rules/effects { Effect }
 import ../rules/logbook { Find }
 
@@ -29,4 +29,45 @@ test "whatever the effect, the card asks for it until she's doing what catches i
   save_logbook(tab, others)
   expect text_of(tab, "#hint p") == "That's it. Keep it up."
   expect tab.count(css("#hint button")) == 0
+}
+
+const bad_news = "Your saved logbook couldn't be read, so this is a new one."
+
+// Reloads with a saved logbook that would be sound but for an effect's name, and returns its text.
+fn reload_with_dragon(tab: BrowserTab) -> Text {
+  save_logbook(tab, [:effect(:redshift), :effect(:blueshift)])
+  text = (tab.stored(:local, "logbook") else panic("it wasn't saved")).replace("redshift", "dragon")
+  tab.store(:local, "logbook", text)
+  tab.reload()
+  text
+}
+
+test "she's told that her saved logbook couldn't be read, until her first find" {
+  tab = open_town()
+  damaged = reload_with_dragon(tab)
+  expect text_of(tab, "#finds") == "0/22"
+  expect tab.has_text(css("#hint"), "four meters a second") and tab.is_visible(bad_news)
+  hold(tab, "up", 800ms)
+  expect tab.count(css(".toast"), showing: "Blueshift") == 1 and not tab.is_visible(bad_news)
+  tab.reload()
+  expect text_of(tab, "#hint p") == "Go faster than 55% of light speed."
+  expect tab.stored(:local, "logbook.unread") == damaged
+}
+
+test "she isn't told so if nothing was saved, or a logbook that's empty and sound" {
+  tab = open_town()
+  expect tab.has_text(css("#hint"), "four meters a second") and not tab.is_visible(bad_news)
+  save_logbook(tab, [])
+  tab.reload()
+  expect tab.has_text(css("#hint"), "four meters a second") and not tab.is_visible(bad_news)
+}
+
+test "she isn't told so after an erase, even with no room to save" {
+  is_full = each(false, true)
+  tab = open_town()
+  _ = reload_with_dragon(tab)
+  tab.set_storage_full(is_full)
+  hold(tab, "up", 800ms)
+  ask_to_erase(tab, "Erase")
+  expect tab.has_text(css("#hint"), "four meters a second") and not tab.is_visible(bad_news)
 }
