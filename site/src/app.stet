@@ -28,7 +28,7 @@ claim never uses Outing.tick except [stroll.advance]
 claim never uses stroll.advance except [street.animate]
 
 // The visit is started over only once she has agreed, and the logbook is erased only with it.
-claim before stroll.start_over() { last dialog.confirm returned true }
+claim before stroll.start_over() { dialog.confirm returned true }
 claim never uses journal.erase except [stroll.start_over]
 
 // The logbook gets a sight only when a run has earned it.
