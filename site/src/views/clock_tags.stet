@@ -11,7 +11,8 @@ data Tag { reading: Reading, x: F64, y: F64 }
 const tag_width = 132.0
 const tag_height = 48.0
 
-// A clock whose radius is under this many pixels gets no tag.
+// A clock whose radius is under this many pixels gets no tag, unless it's the tower's. That one
+// looks smallest just when it races.
 const smallest_clock = 5.0
 
 // Where tags would overlap, the earlier clock keeps its own.
@@ -19,7 +20,8 @@ fn tags_for(lens: Lens) -> List<Tag> {
   var tags = List<Tag>()
   for reading in clocks.in_sight(lens) {
     top = lens.project(reading.hub + up * (reading.clock.radius * 1.3))
-    if reading.clock.radius * top.scale < smallest_clock { continue }
+    looks_small = reading.clock.radius * top.scale < smallest_clock
+    if looks_small and reading.clock != clocks.tower { continue }
     tag = Tag { reading, x: top.x, y: top.y }
     is_on_screen = tag_width / 2.0 < tag.x < lens.width - tag_width / 2.0 and tag.y > tag_height
     if is_on_screen and not tags.any(other => overlaps(tag, other)) { tags.push(tag) }
