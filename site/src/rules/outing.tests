@@ -59,6 +59,17 @@ test "giving up a demonstration stops her, and earns nothing" {
   expect outing.run is none and outing.walker.pace == 0 and outing.sights_begun.is_empty()
 }
 
+test "the map's guide keeps to 92% of light speed, as each offer says" {
+  var outing = Outing(), fastest = 0.0
+  outing.walk_to(Vector(0.0, 160.0))
+  while outing.destination() is not none {
+    outing.tick(Input {})
+    fastest = max(fastest, outing.eye().velocity.length())
+  }
+
+  expect (100.0 * fastest).round() == 92.0
+}
+
 test "looking back turns her view, and not her path" {
   var outing = Outing()
   outing.turn_head()

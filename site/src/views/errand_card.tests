@@ -22,6 +22,7 @@ test "the offer gives both deadlines, and time stands still while she thinks" {
   expect text_of(tab, "dialog dd b") == "11 s | 32 s"
   expect tab.texts(css("dialog .watch dd")) == ["11 s until the bud opens in your hand"]
   expect tab.texts(css("dialog .town dd")) == ["32 s until the gardener goes home"]
+  expect tab.is_visible("The map's guide keeps to 92% of light speed, which may be too slow.")
   before = text_of(tab, "#watch, #town-time")
   wait(3s)
   expect text_of(tab, "#watch, #town-time") == before

@@ -43,6 +43,7 @@ view Terms(offer: Offer) {
   <p id="checked" class="muted">
     "It can be done. A route from where you stand takes {in_seconds(@rehearsal.watch_taken())} on your watch, and {in_seconds(@rehearsal.town_taken())} in town."
   </p>
+  <p class="muted">"The map's guide keeps to 92% of light speed, which may be too slow."</p>
   <footer>
     <button class="ghost" on.click={stroll.close()}>"Not now"</button>
     <button on.click={stroll.accept(offer, true)}>"Show me the route"</button>
