@@ -48,10 +48,18 @@ fn enter(find: Find, pose: Pose, news: Str) {
 
 pub fn erase() {
   @slot.set(Logbook())
+  if @slot.is_unreadable { set_text_aside() }
   @has_erased = true
   @spotter = Spotter()
   @new_sights = Set<Errand>()
   dismiss_news()
+}
+
+// The slot does this itself at her first find, but saves nothing if the logbook was empty already.
+fn set_text_aside() {
+  if Storage.set(:local, "logbook.unread", Storage.get(:local, "logbook")) {
+    _ = Storage.set(:local, "logbook", none)
+  }
 }
 
 // widgets/toasts has no call that clears its list, so this presses each toast's ×, last first.

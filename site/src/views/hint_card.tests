@@ -71,3 +71,12 @@ test "she isn't told so after an erase, even with no room to save" {
   ask_to_erase(tab, "Erase")
   expect tab.has_text(css("#hint"), "four meters a second") and not tab.is_visible(bad_news)
 }
+
+test "an erase before her first find ends that news too, and sets the old text aside" {
+  tab = open_town()
+  damaged = reload_with_dragon(tab)
+  ask_to_erase(tab, "Erase")
+  expect not tab.is_visible(bad_news)
+  tab.reload()
+  expect not tab.is_visible(bad_news) and tab.stored(:local, "logbook.unread") == damaged
+}

@@ -74,13 +74,7 @@ pub view LogbookSheet() {
       }
     </tabs.Panel>
     <footer>
-      <button
-        class="ghost small"
-        disabled={journal.book.entries.is_empty()}
-        on.click={ask_to_erase()}
-      >
-        "Erase the logbook"
-      </button>
+      <button class="ghost small" on.click={ask_to_erase()}>"Erase the logbook"</button>
     </footer>
   </dialog.Dialog>
 }

@@ -14,7 +14,7 @@ test "an empty logbook has hints, and no explanations" {
   tab.press("l")
   expect tab.texts(role(:tab)) == ["Effects 0/14", "Posters 0/4", "Sights 0/4"]
   expect tab.count(css("article .hint")) == 14 and tab.count(css("article canvas")) == 0
-  expect tab.is_disabled("Erase the logbook")
+  expect tab.is_enabled("Erase the logbook")
   expect text_of(tab, ".preface")
     == "Effects are caught one at a time, two seconds apart, so a short dash may miss some."
   tab.click("Posters 0/4")
@@ -71,6 +71,15 @@ test "the logbook is erased only if she says so" {
   tab.click("Erase the logbook")
   tab.click("Erase")
   expect text_of(tab, "#finds") == "0/22" and tab.count(css("article canvas")) == 0
+}
+
+test "erasing an empty logbook starts the visit over" {
+  tab = open_town()
+  tab.type("Pace", "1000")
+  wait(3s)
+  expect text_of(tab, "#finds") == "0/22" and spot_on_map(tab).1 > 25.0
+  helpers.ask_to_erase(tab, "Erase")
+  expect text_of(tab, "#watch, #speed") == "6:00:00.0 | 0.0%" and spot_on_map(tab) == (0.0, 24.0)
 }
 
 test "a hint's button walks her to where it can be followed" {
