@@ -16,6 +16,15 @@ h2 { margin: 0; font-size: 1.1rem }
 i { position: absolute; top: 100%; left: 0; height: 4px; background: currentColor }
 
 footer { display: flex; flex-wrap: wrap; justify-content: end; gap: 0.4rem }
-button kbd { padding: 0 0.4em; border: 1px solid; background: none; color: inherit; box-shadow: none }
+
+/* The page's pale keys would be lost on this button's gold. */
+button.primary kbd {
+  padding: 0 0.45em;
+  border: none;
+  background: var(--night);
+  color: var(--cream);
+  font: 700 1em / 1.4 var(--font-sans);
+  box-shadow: none;
+}
 
 @media (hover: none) { kbd { display: none } }
