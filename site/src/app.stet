@@ -21,7 +21,7 @@ import ./views/logbook_sheet { LogbookSheet }
 import ./views/poster_card { PosterCard }
 import ./views/street { Street }
 import ./views/talk { Talk }
-import ./views/town_map { TownMap }
+import ./views/town_map { MapSheet, TownMap }
 
 // Only a frame moves the world on, so no button or key can pass time behind a dialog.
 claim never uses Outing.tick except [stroll.advance]
@@ -75,6 +75,7 @@ view Page() {
       some(:talk(errand, offer)) => <Talk errand={errand} offer={offer}/>
       some(:logbook) => <LogbookSheet/>
       some(:help) => <Help/>
+      some(:map) => <MapSheet/>
       none => {}
     }
     <dialog.ConfirmDialog/>

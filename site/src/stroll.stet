@@ -16,7 +16,7 @@ pub var outing = Outing()
 pub var scenery = Scenery()
 
 // Both clocks stop for as long as one of these covers the town.
-pub type Overlay = talk(Errand, Offer?) | logbook | help
+pub type Overlay = talk(Errand, Offer?) | logbook | help | map
 
 pub var overlay: Overlay? = none
 

@@ -1,5 +1,8 @@
 import test_tabs { css, wait }
 import ../helpers { hold, open_town, pick_on_map, spot_on_map, text_of }
+import ../rules/effects { Effect }
+import ./explanations { explain }
+import ./stories { story_of }
 
 with test_tabs
 
@@ -43,4 +46,40 @@ test "the map's arrow turns the way that each key does" {
   expect tab.attribute(css("#you"), "transform")?.ends_with("rotate(90)") == true
   hold(tab, "a", 1400ms)
   expect tab.attribute(css("#you"), "transform")?.ends_with("rotate(324)") == true
+}
+
+const symbols = "You | Errand | Poster | Next stop | Houses | Your pick"
+
+test "the map names each place that an errand or a hint mentions, and has a key" {
+  var places = Poster.all.map(poster => "{poster.place}")
+  for errand in Errand.all { places += story_of(errand).stops + [story_of(errand).giver] }
+  prose =
+    Errand.all.map(errand => story_of(errand).plea) + Effect.all.map(effect => explain(effect).hint)
+  for place in ["gate", "market", "square", "bakery", "lanterns", "big wheel", "water", "tram"] {
+    expect prose.any(sentence => sentence.contains(place))
+    places.push(place)
+  }
+
+  tab = open_town()
+  named = text_of(tab, "#map text").lower_ascii()
+  for place in places {
+    expect named.contains(place.replace("the ", "").lower_ascii())
+  }
+
+  expect text_of(tab, ".key li") == symbols and not tab.is_visible("Key")
+  boxes = tab.bounding_boxes(css("#map text"))
+  expect boxes.all(box => boxes.count(other => other.overlaps(box)) == 1)
+}
+
+test "on a phone, either way up, the names and the key take a tap, which doesn't send her off" {
+  (wide, high) = each((320, 568), (640, 300))
+  tab = open_town(width: wide, height: high)
+  expect text_of(tab, "text, .key li") == ""
+  tab.tap("Key")
+  expect tab.texts(css("dialog text")).size == names.size and text_of(tab, ".key li") == symbols
+  sheet = tab.bounding_box(css("dialog"))
+  expect sheet.x >= 0.0 and sheet.x + sheet.width <= F64(wide)
+  expect sheet.y >= 0.0 and sheet.y + sheet.height <= F64(high)
+  tab.tap("Close the map")
+  expect tab.count(css("dialog, .destination")) == 0
 }
