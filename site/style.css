@@ -20,6 +20,7 @@ main { position: fixed; inset: 0; color: var(--cream) }
 
 #street { position: absolute; inset: 0; width: 100%; height: 100%; touch-action: none; cursor: grab }
 #street:active { cursor: grabbing }
+main.paused :is(#street, #map) { cursor: default }
 
 /* Each panel has a cell of its own, so none can cover another. */
 .panels {
@@ -66,7 +67,7 @@ kbd:not(.shortcut) { border-color: rgb(255 255 255 / 0.4); background: rgb(255 2
 .toasts { --toasts-inset: auto var(--edge) 8rem auto }
 .toast { background: #1c1a3c; color: var(--cream) }
 
-/* News of a find can wait in the logbook, and shouldn't cover a dialog's buttons. */
+/* News of a find can wait in the logbook, and shouldn't cover the buttons of a dialog or a pause. */
 .hushed .toast[data-kind=success] { display: none }
 
 @media (max-width: 700px), (max-height: 560px) {
@@ -88,6 +89,9 @@ kbd:not(.shortcut) { border-color: rgb(255 255 255 / 0.4); background: rgb(255 2
 }
 
 @media (max-width: 700px) { .toasts { --toasts-inset: auto var(--edge) 11.5rem auto } }
+
+/* The title makes room for the buttons. */
+@media (max-width: 380px) { h1 { font-size: 0.85rem; line-height: 1.1; white-space: normal } }
 
 /* On a phone that's held sideways, the cards take the whole height above the dashboard. */
 @media (max-height: 560px) and (min-width: 560px) {

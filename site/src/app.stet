@@ -18,6 +18,7 @@ import ./views/goal_pin { GoalPin }
 import ./views/help { Help }
 import ./views/hint_card { HintCard }
 import ./views/logbook_sheet { LogbookSheet }
+import ./views/pause_label { PauseLabel }
 import ./views/poster_card { PosterCard }
 import ./views/street { Street }
 import ./views/talk { Talk }
@@ -51,6 +52,7 @@ claim before Logbook.add(_, entry) {
 view Page() {
   <main
     class="dark"
+    class.paused={stroll.is_paused}
     on.keydown={
       if stroll.overlay is not none { return }
       input.press_key(event)
@@ -63,7 +65,7 @@ view Page() {
     <div class="panels">
       <TopBar/>
       <div class="cards">
-        if stroll.outing.run is none { <HintCard/> }
+        if stroll.is_paused { <PauseLabel/> } else if stroll.outing.run is none { <HintCard/> }
         <ErrandCard/>
         if not stroll.outing.is_on_errand() { <PosterCard/> }
       </div>
@@ -79,14 +81,26 @@ view Page() {
       none => {}
     }
     <dialog.ConfirmDialog/>
-    <toasts.ToastList class.hushed={stroll.overlay is not none}/>
-    <tooltips.Tooltips/>
+    <toasts.ToastList class.hushed={stroll.overlay is not none or stroll.is_paused}/>
+    // A tooltip would take the Escape that's meant to end a pause.
+    if not stroll.is_paused { <tooltips.Tooltips/> }
   </main>
 }
 
 view TopBar() {
   <header>
     <h1>"Walking Near Light Speed"</h1>
+    <button
+      class={if stroll.is_paused { "primary" } else { "glass" }}
+      data-tip="P"
+      on.click={stroll.pause_or_walk_on()}
+    >
+      if stroll.is_paused {
+        <Icon name={icons.footprints}/>"Walk on"
+      } else {
+        <Icon name={icons.pause}/><span class="word">"Pause"</span>
+      }
+    </button>
     <button class="glass" data-tip="L" on.click={stroll.open(:logbook)}>
       <Icon name={icons.book_open}/>
       <span class="word">"Logbook "</span>

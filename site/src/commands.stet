@@ -2,7 +2,7 @@
 import widgets/shortcuts { Command }
 import ./stroll
 
-pub type Shortcut = stop | look_back | talk | logbook | help
+pub type Shortcut = stop | look_back | talk | logbook | help | pause | walk_on
 
 pub const all = [
   Command { id: Shortcut.stop, label: "Stop", keys: "space" },
@@ -10,12 +10,17 @@ pub const all = [
   Command { id: Shortcut.talk, label: "Talk to someone", keys: "e" },
   Command { id: Shortcut.logbook, label: "Open the logbook", keys: "l" },
   Command { id: Shortcut.help, label: "Show this help", keys: "?" },
+  Command { id: Shortcut.pause, label: "Pause, or walk on", keys: "p" },
 ]
+
+pub const while_paused = [Command { id: Shortcut.walk_on, label: "Walk on", keys: "escape" }]
 
 var listener = shortcuts.Listener()
 
 pub fn press_key(event: KeyEvent) {
-  shortcut = @listener.press(event, all) else return
+  // Space is still heard in a pause, or it would press the button that has the focus.
+  heard = if stroll.is_paused { all[..] + while_paused } else { all.list() }
+  shortcut = @listener.press(event, heard) else return
   if event.repeat { return }
   match shortcut {
     :stop => stroll.set_pace(0)
@@ -23,5 +28,7 @@ pub fn press_key(event: KeyEvent) {
     :talk => stroll.talk()
     :logbook => stroll.open(:logbook)
     :help => stroll.open(:help)
+    :pause => stroll.pause_or_walk_on()
+    :walk_on => stroll.walk_on()
   }
 }

@@ -74,3 +74,13 @@ pub fn ask_to_erase(tab: BrowserTab, answer: Str) {
   tab.click("Erase the logbook")
   tab.click(answer)
 }
+
+// On a new visit she stands for 0.4 s, holds the up arrow for 5.2 s, and pauses.
+pub fn sprint_and_pause() -> BrowserTab {
+  tab = open_town(width: 1280, height: 800)
+  hold(tab, "up", 5200ms)
+  tab.press("p")
+  tab
+}
+
+pub fn dashboard_of(tab: BrowserTab) -> Text { text_of(tab, "#watch, #speed, #town-time") }

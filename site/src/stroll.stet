@@ -4,13 +4,16 @@ import ./journal
 import ./picture/scene { Scenery }
 import ./rules/lens { Lens }
 import ./rules/errands { Errand }
+import ./rules/journey { Journey }
 import ./rules/offers { Offer }
-import ./rules/outing { Outing }
 import ./rules/spacetime { tick }
 import ./rules/vector { Vector }
 import ./rules/walker { Pace }
 
-pub var outing = Outing()
+pub var journey = Journey()
+
+pub live outing = @journey.outing
+pub live is_paused = @journey.is_paused()
 
 // It never changes, but as a constant it would be built into the page, and make that far larger.
 pub var scenery = Scenery()
@@ -20,16 +23,16 @@ pub type Overlay = talk(Errand, Offer?) | logbook | help | map
 
 pub var overlay: Overlay? = none
 
-pub live giver_nearby = if @outing.is_on_errand() {
+pub live giver_nearby = if @is_paused or @journey.outing.is_on_errand() {
   none
 } else {
-  errands.within_earshot(@outing.walker)
+  errands.within_earshot(@journey.outing.walker)
 }
 
 // The view fills the window.
 var window_size = Window.size()
 
-pub live lens = Lens(@outing.eye(), F64(max(@window_size.0, 1)), F64(max(@window_size.1, 1)))
+pub live lens = Lens(@journey.outing.eye(), F64(max(@window_size.0, 1)), F64(max(@window_size.1, 1)))
 
 // The microseconds that have passed for the reader, and haven't yet made up a whole tick.
 var spare_time = 0
@@ -40,39 +43,51 @@ const longest_frame = 250_000
 // Her watch keeps the reader's time, so it's the town that speeds up.
 pub fn advance(milliseconds: F64) {
   @window_size = Window.size()
-  if @overlay is not none { return }
+  if @overlay is not none or @journey.is_paused() { return }
   @spare_time += (milliseconds * 1000.0).round().to_int_clamped(0, longest_frame)
   while @spare_time >= tick {
     @spare_time -= tick
-    was_on_errand = @outing.is_on_errand()
-    @outing.tick(input.next())
-    if was_on_errand and @outing.run?.outcome == :arrived { finish() }
+    was_on_errand = @journey.outing.is_on_errand()
+    @journey.tick(input.next())
+    if was_on_errand and @journey.outing.run?.outcome == :arrived { finish() }
   }
 
-  journal.look_around(@lens, @outing.walker)
+  journal.look_around(@lens, @journey.outing.walker)
 }
 
 fn finish() {
   // A key that's still down at the finish would carry her past the sight.
   input.let_go()
-  journal.note_sight(@outing)
+  journal.note_sight(@journey.outing)
 }
 
 pub fn sights_begun() -> Map<Errand, F64> {
-  @outing.sights_in_town(journal.book, journal.new_sights)
+  @journey.outing.sights_in_town(journal.book, journal.new_sights)
 }
 
 // Her latest order stands, so a key that would undo it has to be pressed again.
 pub fn set_pace(pace: Pace) {
   input.let_go_of_throttle()
-  @outing.set_pace(pace)
+  @journey.set_pace(pace)
 }
 
-pub fn turn_head() { @outing.turn_head() }
+pub fn turn_head() { @journey.turn_head() }
 
 pub fn walk_to(spot: Vector) {
   input.let_go()
-  @outing.walk_to(spot)
+  @journey.walk_to(spot)
+}
+
+pub fn pause_or_walk_on() {
+  if @is_paused { return walk_on() }
+  input.let_go()
+  @journey.pause()
+}
+
+pub fn walk_on() {
+  // A key or a drag that began during the pause would steer her, and so end a demonstration.
+  input.let_go()
+  @journey.walk_on()
 }
 
 pub fn open(take next: Overlay) {
@@ -86,7 +101,7 @@ pub fn close() { @overlay = none }
 pub fn start_over() {
   journal.erase()
   input.let_go()
-  @outing = Outing()
+  @journey = Journey()
   @spare_time = 0
   close()
 }
@@ -94,21 +109,21 @@ pub fn start_over() {
 // The world stands still while they talk, so the offer's route starts from just where she is.
 pub fn talk() {
   errand = @giver_nearby else return
-  open(:talk(errand, Offer.find(errand, @outing.walker)))
+  open(:talk(errand, Offer.find(errand, @journey.outing.walker)))
 }
 
 pub fn accept(offer: Offer, is_demonstration: Bool) {
-  @outing.accept(offer, is_demonstration)
+  @journey.accept(offer, is_demonstration)
   close()
 }
 
-pub fn drop_errand() { @outing.drop_errand() }
+pub fn drop_errand() { @journey.drop_errand() }
 
-// Leaves any errand, and has the guide take her to a spot and turn her toward something.
+// Leaves any pause or errand, and has the guide take her to a spot and turn her toward something.
 pub fn visit(spot: Vector, target: Vector) {
-  input.let_go()
-  @outing.drop_errand()
-  @outing.walk_to(spot, ending: :face(target))
+  walk_on()
+  @journey.drop_errand()
+  @journey.walk_to(spot, ending: :face(target))
   close()
 }
 

@@ -26,7 +26,7 @@ view Speed() {
   live speed = stroll.outing.walker.stride.as_percent()
 
   <div class="speed">
-    <button class="small" data-tip="Space" on.click={stroll.set_pace(0)}>
+    <button class="small" data-tip="Space" disabled={stroll.is_paused} on.click={stroll.set_pace(0)}>
       <Icon name={icons.hand}/>"Stop"
     </button>
     <p><b id="speed">{@speed}</b><span class="caption">"of light speed"</span></p>
@@ -34,6 +34,7 @@ view Speed() {
       class="small"
       data-tip="B"
       aria-pressed={stroll.outing.is_looking_back}
+      disabled={stroll.is_paused}
       on.click={stroll.turn_head()}
     >
       <Icon name={icons.undo_2}/>"Look back"
@@ -45,6 +46,7 @@ view Speed() {
       min="0"
       max={top_pace}
       value={stroll.outing.pace}
+      disabled={stroll.is_paused}
       on.input={stroll.set_pace(value)}
     />
   </div>

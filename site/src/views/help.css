@@ -5,4 +5,4 @@ p { margin: 0.75rem 0 }
 .keys { display: grid; grid-template-columns: 2fr 3fr; align-items: start; gap: 2rem }
 footer { text-align: right }
 
-@media (hover: none) { .keys { display: none } }
+@media (hover: none) { .keys, .paused-keys { display: none } }

@@ -1,0 +1,3 @@
+#label { margin: 0; color: var(--cream); font-size: 1rem; font-weight: 650; font-variant-numeric: tabular-nums }
+
+@media (max-width: 700px), (max-height: 560px) { #label { padding-block: 0.3rem; font-size: 0.8rem } }
