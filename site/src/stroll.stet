@@ -48,7 +48,7 @@ pub fn advance(milliseconds: F64) {
   while @spare_time >= tick {
     @spare_time -= tick
     was_on_errand = @journey.outing.is_on_errand()
-    @journey.tick(input.next())
+    @journey.tick(input.next(), journal.book, journal.new_sights)
     if was_on_errand and @journey.outing.run?.outcome == :arrived { finish() }
   }
 

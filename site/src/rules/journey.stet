@@ -1,24 +1,92 @@
-// Her outing, which nothing can change while she has paused it.
+// Her outing, the last two minutes of it, and the pause in which she can go back over those.
+import ./errands { Errand }
 import ./guide { Ending }
+import ./logbook { Logbook }
 import ./offers { Offer }
 import ./outing { Input, Outing }
+import ./snapshot { Snapshot }
+import ./spacetime { million, tick }
 import ./vector { Vector }
 import ./walker { Pace }
 
-pub type Journey { pub readonly outing: Outing = Outing(), is_held: Bool = false }
+const most_ticks_kept = 120 * million / tick
+
+// What she's looking at in a pause. `ticks_ago` is 0 at the present.
+pub data Study { ticks_ago: Size = 0 }
+
+pub type Journey {
+  pub readonly outing: Outing = Outing(),
+  pub readonly study: Study? = none,
+  // How things stood as each tick began, oldest first.
+  past: Deque<Snapshot> = Deque(),
+}
   // Studying changes nothing.
-  claim every pub method { if old @is_paused() or @is_paused() { identical(@outing, old @outing) } }
+  claim every pub method {
+    if old @is_paused() or @is_paused() { identical(@outing, old @outing) }
+  }
+  // Only a tick changes what she has lived.
+  claim every pub method except [tick] { identical(@past, old @past) }
+  // That's the last 120 seconds of her watch, or the whole visit, in order and without a gap.
+  claim @past.size * tick == min(@outing.walker.watch, 120 * million)
+  claim every i in 0..@past.size {
+    @past[i].walker.watch == @outing.walker.watch - (@past.size - i) * tick
+  }
+  claim if @study is some(study) { study.ticks_ago <= @past.size }
 
-pub fn Journey.new() -> Journey { Journey {} }
+pub fn Journey.new() -> Journey {
+  claim result.ticks_kept() == 0 and not result.is_paused()
 
-pub fn Journey.is_paused(self) -> Bool { @is_held }
+  Journey {}
+}
 
-pub fn Journey.pause(edit self) { @is_held = true }
+pub fn Journey.is_paused(self) -> Bool { @study is not none }
+pub fn Journey.ticks_kept(self) -> Size { @past.size }
+pub fn Journey.ticks_ago(self) -> Size { @study?.ticks_ago else 0 }
 
-pub fn Journey.walk_on(edit self) { @is_held = false }
+pub fn Journey.pause(edit self) {
+  claim @is_paused() and @ticks_ago() == 0
 
-pub fn Journey.tick(edit self, input: Input) {
-  if not @is_paused() { @outing.tick(input) }
+  @study = Study {}
+}
+
+pub fn Journey.walk_on(edit self) { @study = none }
+
+// Picks a moment of the timeline, stopping at its ends.
+pub fn Journey.pick(edit self, ticks_ago: Int) {
+  claim @is_paused() == old @is_paused()
+  claim if @is_paused() { @ticks_ago() == max(0, min(ticks_ago, @ticks_kept())) }
+
+  study = @study else return
+  @study = Study { ..study, ticks_ago: ticks_ago.clamp(0, @past.size) }
+}
+
+// The moment that the page shows. `book` and `new_sights` are as for `Outing.sights_in_town`.
+pub fn Journey.shown(self, book: Logbook, new_sights: Set<Errand>) -> Snapshot {
+  claim result.walker.watch == @outing.walker.watch - @ticks_ago() * tick
+  claim if @ticks_ago() == 0 {
+    identical(result, Snapshot.of(@outing, book, new_sights))
+  } else {
+    any i in 0..@past.size { identical(result, @past[i]) }
+  }
+
+  ago = @ticks_ago()
+  if ago == 0 { Snapshot.of(@outing, book, new_sights) } else { @past[@past.size - ago] }
+}
+
+pub fn Journey.tick(edit self, input: Input, book: Logbook, new_sights: Set<Errand>) {
+  claim if old @is_paused() { identical(self, old self) }
+
+  // The moment that she leaves is kept just as it was, and so are those before it.
+  claim if not old @is_paused() {
+    dropped = old @past.size + 1 - @past.size
+    identical(@past[@past.size - 1], Snapshot.of(old @outing, book, new_sights))
+      and every i in 0..@past.size - 1 { identical(@past[i], (old @past)[i + dropped]) }
+  }
+
+  if @is_paused() { return }
+  if @past.size == most_ticks_kept { @past.pop_front() }
+  @past.push_back(Snapshot.of(@outing, book, new_sights))
+  @outing.tick(input)
 }
 
 pub fn Journey.set_pace(edit self, pace: Pace) {

@@ -1,0 +1,39 @@
+// One moment of her walk, with all that the page shows of it.
+import ./errands { Errand, Run }
+import ./eye { Pose }
+import ./logbook { Logbook }
+import ./outing { Outing }
+import ./vector { Vector }
+import ./walker { Pace, Walker }
+
+pub type Snapshot {
+  pub readonly walker: Walker,
+  pub readonly pose: Pose,
+  pub readonly pace: Pace,
+  pub readonly is_looking_back: Bool,
+  pub readonly destination: Vector?,
+  pub readonly run: Run?,
+  pub readonly is_demonstration: Bool,
+  // These can't be worked out later, since another tab may have changed the logbook by then.
+  pub readonly sights: Map<Errand, F64>,
+}
+  // The view is from where she was, at that moment and at her real speed.
+  claim @pose.point == @walker.eye and @pose.town_time == @walker.town_time
+  claim @pose.stride == @walker.stride
+
+pub fn Snapshot.of(walk: Outing, book: Logbook, new_sights: Set<Errand>) -> Snapshot {
+  claim result.walker == walk.walker and result.pose == walk.eye().pose
+  claim result.run == walk.run and result.is_demonstration == walk.is_demonstration
+  claim identical(result.sights, walk.sights_in_town(book, new_sights))
+
+  Snapshot {
+    walker: walk.walker,
+    pose: walk.eye().pose,
+    pace: walk.pace,
+    is_looking_back: walk.is_looking_back,
+    destination: walk.destination(),
+    run: walk.run,
+    is_demonstration: walk.is_demonstration,
+    sights: walk.sights_in_town(book, new_sights),
+  }
+}
