@@ -36,6 +36,11 @@ main.paused :is(#street, #map) { cursor: default }
   pointer-events: none;
 }
 
+.paused .panels {
+  grid-template-areas: "bar bar" "cards map" "timeline timeline" "dashboard dashboard";
+  grid-template-rows: auto minmax(0, 1fr) auto auto;
+}
+
 .panels > :not(header), .panels > header button { pointer-events: auto }
 
 .panels > header { grid-area: bar; display: flex; align-items: center; gap: 0.4rem }

@@ -22,6 +22,7 @@ import ./views/pause_label { PauseLabel }
 import ./views/poster_card { PosterCard }
 import ./views/street { Street }
 import ./views/talk { Talk }
+import ./views/timeline { Timeline }
 import ./views/town_map { MapSheet, TownMap }
 
 // Only a frame moves the world on, so no button or key can pass time behind a dialog.
@@ -65,14 +66,15 @@ view Page() {
     <div class="panels">
       <TopBar/>
       <div class="cards">
-        if stroll.is_paused { <PauseLabel/> } else if stroll.outing.run is none { <HintCard/> }
+        if stroll.is_paused { <PauseLabel/> } else if stroll.shown.run is none { <HintCard/> }
         <ErrandCard/>
-        if not stroll.outing.is_on_errand() { <PosterCard/> }
+        if not stroll.shown.is_on_errand() { <PosterCard/> }
       </div>
       <TownMap/>
+      if stroll.is_paused { <Timeline/> }
       <Dashboard/>
     </div>
-    if stroll.outing.run?.next_stop() is some(stop) { <GoalPin stop={stop}/> }
+    if stroll.shown.run?.next_stop() is some(stop) { <GoalPin stop={stop}/> }
     match stroll.overlay {
       some(:talk(errand, offer)) => <Talk errand={errand} offer={offer}/>
       some(:logbook) => <LogbookSheet/>

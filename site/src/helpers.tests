@@ -1,6 +1,6 @@
 // Steps that the page's tests share.
 import json
-import test_tabs { BrowserTab, css, open_blank_tab, wait }
+import test_tabs { BrowserTab, TestColor, css, open_blank_tab, wait }
 import ./rules/eye { Pose }
 import ./rules/logbook { Entry, Find, Logbook }
 import ./rules/walker { Walker }
@@ -84,3 +84,12 @@ pub fn sprint_and_pause() -> BrowserTab {
 }
 
 pub fn dashboard_of(tab: BrowserTab) -> Text { text_of(tab, "#watch, #speed, #town-time") }
+
+pub fn press_times(tab: BrowserTab, key: Str, times: Int) {
+  for _ in 0..times { tab.press(key) }
+}
+
+// A few of the picture's pixels, from all over the top left 1000 by 600.
+pub fn pixels(tab: BrowserTab) -> List<TestColor> {
+  List.filled_by(12, i => tab.color_at(css("#street"), F64(50 + i % 4 * 290), F64(100 + i / 4 * 220)))
+}

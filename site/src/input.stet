@@ -33,6 +33,8 @@ pub fn press_key(event: KeyEvent) {
 
 pub fn release_key(event: KeyEvent) { _ = @held_keys.swap_remove(event.code) }
 
+pub fn is_down(code: Str) -> Bool { @held_keys.has(code) }
+
 pub fn start_drag(event: PointerEvent) {
   if event.button == 0 { @drag = Drag { pointer: event.id, x: event.x } }
 }

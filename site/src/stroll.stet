@@ -4,16 +4,19 @@ import ./journal
 import ./picture/scene { Scenery }
 import ./rules/lens { Lens }
 import ./rules/errands { Errand }
+import ./rules/eye { Eye }
 import ./rules/journey { Journey }
 import ./rules/offers { Offer }
-import ./rules/spacetime { tick }
+import ./rules/spacetime { million, tick }
 import ./rules/vector { Vector }
 import ./rules/walker { Pace }
 
 pub var journey = Journey()
 
-pub live outing = @journey.outing
 pub live is_paused = @journey.is_paused()
+
+// The views draw this. It's the present, unless she has paused and picked an earlier moment.
+pub live shown = @journey.shown(journal.book, journal.new_sights)
 
 // It never changes, but as a constant it would be built into the page, and make that far larger.
 pub var scenery = Scenery()
@@ -32,7 +35,7 @@ pub live giver_nearby = if @is_paused or @journey.outing.is_on_errand() {
 // The view fills the window.
 var window_size = Window.size()
 
-pub live lens = Lens(@journey.outing.eye(), F64(max(@window_size.0, 1)), F64(max(@window_size.1, 1)))
+pub live lens = Lens(Eye(@shown.pose), F64(max(@window_size.0, 1)), F64(max(@window_size.1, 1)))
 
 // The microseconds that have passed for the reader, and haven't yet made up a whole tick.
 var spare_time = 0
@@ -61,10 +64,6 @@ fn finish() {
   journal.note_sight(@journey.outing)
 }
 
-pub fn sights_begun() -> Map<Errand, F64> {
-  @journey.outing.sights_in_town(journal.book, journal.new_sights)
-}
-
 // Her latest order stands, so a key that would undo it has to be pressed again.
 pub fn set_pace(pace: Pace) {
   input.let_go_of_throttle()
@@ -89,6 +88,13 @@ pub fn walk_on() {
   input.let_go()
   @journey.walk_on()
 }
+
+pub fn pick(ticks_ago: Int) { @journey.pick(ticks_ago) }
+
+const ticks_in_a_tenth = million / 10 / tick
+
+pub fn step_back() { pick(@journey.ticks_ago() + ticks_in_a_tenth) }
+pub fn step_forward() { pick(@journey.ticks_ago() - ticks_in_a_tenth) }
 
 pub fn open(take next: Overlay) {
   input.let_go()

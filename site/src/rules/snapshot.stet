@@ -37,3 +37,5 @@ pub fn Snapshot.of(walk: Outing, book: Logbook, new_sights: Set<Errand>) -> Snap
     sights: walk.sights_in_town(book, new_sights),
   }
 }
+
+pub fn Snapshot.is_on_errand(self) -> Bool { @run?.outcome == :under_way }

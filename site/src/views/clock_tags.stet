@@ -45,7 +45,7 @@ pub view ClockTags() {
       >
         <span class="sr-only">"{reading.clock.name} "</span>
         <b>{Dial(reading.time).to_the_tenth()}</b>
-        if stroll.outing.walker.pace == 0 {
+        if stroll.shown.walker.pace == 0 {
           <small>"light {in_seconds(reading.age)} old"</small>
         } else {
           <small>"ticking at {reading.rate.to_fixed(2)}×"</small>

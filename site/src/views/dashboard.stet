@@ -5,7 +5,7 @@ import ../rules/walker { top_pace }
 import ../stroll
 
 pub view Dashboard() {
-  live visitor = stroll.outing.walker
+  live visitor = stroll.shown.walker
 
   <section class="dashboard glass" aria-label="Dashboard">
     <div class="time watch">
@@ -23,7 +23,7 @@ pub view Dashboard() {
 }
 
 view Speed() {
-  live speed = stroll.outing.walker.stride.as_percent()
+  live speed = stroll.shown.walker.stride.as_percent()
 
   <div class="speed">
     <button class="small" data-tip="Space" disabled={stroll.is_paused} on.click={stroll.set_pace(0)}>
@@ -33,7 +33,7 @@ view Speed() {
     <button
       class="small"
       data-tip="B"
-      aria-pressed={stroll.outing.is_looking_back}
+      aria-pressed={stroll.shown.is_looking_back}
       disabled={stroll.is_paused}
       on.click={stroll.turn_head()}
     >
@@ -45,7 +45,7 @@ view Speed() {
       aria-valuetext="{@speed} of light speed"
       min="0"
       max={top_pace}
-      value={stroll.outing.pace}
+      value={stroll.shown.pace}
       disabled={stroll.is_paused}
       on.input={stroll.set_pace(value)}
     />

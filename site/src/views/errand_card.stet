@@ -6,7 +6,7 @@ import ../stroll
 import ./stories { story_of }
 
 pub view ErrandCard() {
-  if stroll.outing.run is some(run) { <Progress run={run}/> }
+  if stroll.shown.run is some(run) { <Progress run={run}/> }
   if stroll.giver_nearby is some(errand) {
     <button class="primary" on.click={stroll.talk()}>
       "Talk to {story_of(errand).giver}"<kbd aria-hidden="true">"E"</kbd>
@@ -17,7 +17,7 @@ pub view ErrandCard() {
 view Progress(run: Run) {
   <section id="errand" class="panel glass" aria-label="Errand">
     <h2>{story_of(run.errand).title}</h2>
-    <p role="status" class={run.outcome.name}>{news_of(run, stroll.outing.is_demonstration)}</p>
+    <p role="status" class={run.outcome.name}>{news_of(run, stroll.shown.is_demonstration)}</p>
     <Deadline
       class="watch"
       label="Your watch"
@@ -35,7 +35,7 @@ view Progress(run: Run) {
         <button class="small ghost" disabled={stroll.is_paused} on.click={stroll.drop_errand()}>"Give up"</button>
       } else {
         <button class="small ghost" disabled={stroll.is_paused} on.click={stroll.drop_errand()}>"Close"</button>
-        if run.outcome != :arrived or stroll.outing.is_demonstration {
+        if run.outcome != :arrived or stroll.shown.is_demonstration {
           <button class="small" disabled={stroll.is_paused} on.click={stroll.visit_giver(run.errand)}>
             "Back to the start"
           </button>

@@ -13,7 +13,7 @@ pub view GoalPin(stop: Vector) {
   live width = stroll.lens.width
   live x = stroll.lens.project(stop + up * 1.7).x
   live side = if @x < 0.0 { Side.left } else if @x > @width { Side.right } else { Side.ahead }
-  live meters = (stop - stroll.outing.walker.spot()).length()
+  live meters = (stop - stroll.shown.walker.spot()).length()
 
   <p
     id="pin"

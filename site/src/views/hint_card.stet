@@ -33,7 +33,7 @@ pub view HintCard() {
 
 // `effect` is the first that she has yet to catch, so once it shows, it only waits its turn.
 view Hint(effect: Effect) {
-  live visitor = stroll.outing.walker
+  live visitor = stroll.shown.walker
 
   if effects.is_showing(effect, stroll.lens, @visitor.town_time - @visitor.watch) {
     <p>"That's it. Keep it up."</p>

@@ -1,5 +1,12 @@
-// Says that she's paused, where the hint would be.
+// Says which moment a pause is showing, where the hint would be.
+import ../rules/dial { in_seconds }
+import ../rules/spacetime { tick }
+import ../stroll
 
 pub view PauseLabel() {
-  <p id="label" class="panel glass">"Paused"</p>
+  live ago = stroll.journey.ticks_ago() * tick
+
+  <p id="label" class="panel glass">
+    if @ago == 0 { "Paused" } else { "Replay, {in_seconds(@ago)} ago" }
+  </p>
 }

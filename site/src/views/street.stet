@@ -27,7 +27,7 @@ fn animate(canvas: HTMLCanvasElement) {
         canvas,
         stroll.lens,
         stroll.scenery,
-        sights.all(stroll.sights_begun(), stroll.lens.eye),
+        sights.all(stroll.shown.sights, stroll.lens.eye),
       )
     }
 

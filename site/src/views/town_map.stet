@@ -41,16 +41,16 @@ pub view MapSheet() {
 }
 
 view Plan(arrow_id: HtmlName? = none, ...svg) {
-  live spot = stroll.outing.walker.spot()
-  live degrees = stroll.outing.walker.heading / 1000
+  live spot = stroll.shown.walker.spot()
+  live degrees = stroll.shown.walker.heading / 1000
 
   <svg viewBox="{left} {top} {width} {height}" role="presentation" ...>
     <Streets/>
     <Names/>
-    if stroll.outing.destination() is some(goal) {
+    if stroll.shown.destination is some(goal) {
       <circle class="destination" cx={goal.x} cy={-goal.y} r="3"/>
     }
-    if stroll.outing.run?.next_stop() is some(stop) {
+    if stroll.shown.run?.next_stop() is some(stop) {
       <circle class="goal" cx={stop.x} cy={-stop.y} r={errands.reach}/>
     }
     <path

@@ -1,0 +1,23 @@
+.timeline {
+  grid-area: timeline;
+  justify-self: center;
+  align-self: end;
+  display: flex;
+  flex-wrap: wrap;
+  align-items: center;
+  gap: 0.3rem 0.75rem;
+  width: min(46rem, 100%);
+  padding: 0.45rem 0.7rem;
+  font-variant-numeric: tabular-nums;
+  white-space: nowrap;
+  user-select: none;
+
+  /* Quick taps on a step button mustn't zoom the page. */
+  touch-action: manipulation;
+}
+
+.scrubber { flex: 9 1 13rem; display: grid; grid-template-columns: auto minmax(0, 1fr) auto; align-items: center; gap: 0.4rem }
+
+.track { position: relative; display: grid; grid-template-columns: auto auto; justify-content: space-between; padding-top: 1.35rem }
+.track input { position: absolute; inset: -0.25rem 0 auto; width: 100%; height: 1.75rem; min-height: 0; margin: 0; touch-action: none }
+.track small { color: var(--dim); font-size: 0.68rem; line-height: 1 }
