@@ -91,5 +91,8 @@ pub fn press_times(tab: BrowserTab, key: Str, times: Int) {
 
 // A few of the picture's pixels, from all over the top left 1000 by 600.
 pub fn pixels(tab: BrowserTab) -> List<TestColor> {
-  List.filled_by(12, i => tab.color_at(css("#street"), F64(50 + i % 4 * 290), F64(100 + i / 4 * 220)))
+  List.filled_by(
+    12,
+    i => tab.color_at(css("#street"), F64(50 + i % 4 * 290), F64(100 + i / 4 * 220)),
+  )
 }

@@ -46,8 +46,10 @@ const longest_frame = 250_000
 // Her watch keeps the reader's time, so it's the town that speeds up.
 pub fn advance(milliseconds: F64) {
   @window_size = Window.size()
-  if @overlay is not none or @journey.is_paused() { return }
-  @spare_time += (milliseconds * 1000.0).round().to_int_clamped(0, longest_frame)
+  if @overlay is not none { return }
+  time = (milliseconds * 1000.0).round().to_int_clamped(0, longest_frame)
+  if @journey.is_paused() { return @journey.play(time) }
+  @spare_time += time
   while @spare_time >= tick {
     @spare_time -= tick
     was_on_errand = @journey.outing.is_on_errand()
@@ -96,8 +98,11 @@ const ticks_in_a_tenth = million / 10 / tick
 pub fn step_back() { pick(@journey.ticks_ago() + ticks_in_a_tenth) }
 pub fn step_forward() { pick(@journey.ticks_ago() - ticks_in_a_tenth) }
 
+pub fn set_playing(is_playing: Bool) { @journey.set_playing(is_playing) }
+
 pub fn open(take next: Overlay) {
   input.let_go()
+  set_playing(false)
   @overlay = next
 }
 

@@ -11,8 +11,17 @@ import ./walker { Pace }
 
 const most_ticks_kept = 120 * million / tick
 
-// What she's looking at in a pause. `ticks_ago` is 0 at the present.
-pub data Study { ticks_ago: Size = 0 }
+// At quarter speed, a tick takes this many of the reader's microseconds.
+const slow_tick = 4 * tick
+
+// What she's looking at in a pause.
+pub data Study {
+  // This is 0 at the present.
+  ticks_ago: Size = 0,
+  is_playing: Bool = false,
+  // The microseconds that have been played, and haven't yet made up a whole slow tick.
+  spare_time: Size = 0,
+}
 
 pub type Journey {
   pub readonly outing: Outing = Outing(),
@@ -40,11 +49,12 @@ pub fn Journey.new() -> Journey {
 }
 
 pub fn Journey.is_paused(self) -> Bool { @study is not none }
+pub fn Journey.is_playing(self) -> Bool { @study?.is_playing == true }
 pub fn Journey.ticks_kept(self) -> Size { @past.size }
 pub fn Journey.ticks_ago(self) -> Size { @study?.ticks_ago else 0 }
 
 pub fn Journey.pause(edit self) {
-  claim @is_paused() and @ticks_ago() == 0
+  claim @is_paused() and @ticks_ago() == 0 and not @is_playing()
 
   @study = Study {}
 }
@@ -53,11 +63,31 @@ pub fn Journey.walk_on(edit self) { @study = none }
 
 // Picks a moment of the timeline, stopping at its ends.
 pub fn Journey.pick(edit self, ticks_ago: Int) {
-  claim @is_paused() == old @is_paused()
+  claim @is_paused() == old @is_paused() and not @is_playing()
   claim if @is_paused() { @ticks_ago() == max(0, min(ticks_ago, @ticks_kept())) }
 
   study = @study else return
   @study = Study { ..study, ticks_ago: ticks_ago.clamp(0, @past.size) }
+  @set_playing(false)
+}
+
+// There's nothing to play from the present.
+pub fn Journey.set_playing(edit self, is_playing: Bool) {
+  study = @study else return
+  @study = Study { ..study, is_playing: is_playing and study.ticks_ago > 0, spare_time: 0 }
+}
+
+// Plays on for `time` of the reader's microseconds.
+pub fn Journey.play(edit self, time: Size) {
+  // It only goes forward, and she stays paused.
+  claim @ticks_ago() <= old @ticks_ago() and @is_paused() == old @is_paused()
+  claim if not old @is_playing() { identical(self, old self) }
+
+  study = @study else return
+  if not study.is_playing { return }
+  played = study.spare_time + time
+  ticks_ago = max(study.ticks_ago - played / slow_tick, 0)
+  @study = Study { ..study, ticks_ago, is_playing: ticks_ago > 0, spare_time: played % slow_tick }
 }
 
 // The moment that the page shows. `book` and `new_sights` are as for `Outing.sights_in_town`.

@@ -107,3 +107,14 @@ test "whatever she does in and out of pauses, she walks and replays as a plain f
     expect shown.destination == was.destination()
   }
 }
+
+test "four seconds of slow play are one on her watch, however short the frames" {
+  frame = each(1_000, 6_250, 16_000, 250_000)
+  var journey = Journey()
+  live_for(edit journey, 500)
+  journey.pause()
+  journey.pick(500)
+  journey.set_playing(true)
+  for _ in 0..4_000_000 / frame { journey.play(frame) }
+  expect watch_shown(journey) == 1_000_000 and journey.is_playing()
+}

@@ -26,7 +26,12 @@ view Speed() {
   live speed = stroll.shown.walker.stride.as_percent()
 
   <div class="speed">
-    <button class="small" data-tip="Space" disabled={stroll.is_paused} on.click={stroll.set_pace(0)}>
+    <button
+      class="small"
+      data-tip="Space"
+      disabled={stroll.is_paused}
+      on.click={stroll.set_pace(0)}
+    >
       <Icon name={icons.hand}/>"Stop"
     </button>
     <p><b id="speed">{@speed}</b><span class="caption">"of light speed"</span></p>

@@ -32,11 +32,19 @@ view Progress(run: Run) {
     />
     <footer>
       if run.outcome == :under_way {
-        <button class="small ghost" disabled={stroll.is_paused} on.click={stroll.drop_errand()}>"Give up"</button>
+        <button class="small ghost" disabled={stroll.is_paused} on.click={stroll.drop_errand()}>
+          "Give up"
+        </button>
       } else {
-        <button class="small ghost" disabled={stroll.is_paused} on.click={stroll.drop_errand()}>"Close"</button>
+        <button class="small ghost" disabled={stroll.is_paused} on.click={stroll.drop_errand()}>
+          "Close"
+        </button>
         if run.outcome != :arrived or stroll.shown.is_demonstration {
-          <button class="small" disabled={stroll.is_paused} on.click={stroll.visit_giver(run.errand)}>
+          <button
+            class="small"
+            disabled={stroll.is_paused}
+            on.click={stroll.visit_giver(run.errand)}
+          >
             "Back to the start"
           </button>
         }

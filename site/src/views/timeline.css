@@ -21,3 +21,5 @@
 .track { position: relative; display: grid; grid-template-columns: auto auto; justify-content: space-between; padding-top: 1.35rem }
 .track input { position: absolute; inset: -0.25rem 0 auto; width: 100%; height: 1.75rem; min-height: 0; margin: 0; touch-action: none }
 .track small { color: var(--dim); font-size: 0.68rem; line-height: 1 }
+
+.options { flex: 1 1 auto; display: flex; align-items: center; justify-content: space-between; gap: 0.5rem }

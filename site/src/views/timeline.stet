@@ -31,5 +31,21 @@ pub view Timeline() {
         <Icon name={icons.chevron_right}/>
       </button>
     </div>
+    <Options/>
   </section>
+}
+
+view Options() {
+  live is_playing = stroll.journey.is_playing()
+
+  <div class="options">
+    <button
+      class="small"
+      aria-pressed={@is_playing}
+      aria-disabled={stroll.journey.ticks_ago() == 0}
+      on.click={stroll.set_playing(not @is_playing)}
+    >
+      <Icon name={if @is_playing { icons.pause } else { icons.play }}/>"Play slowly"
+    </button>
+  </div>
 }

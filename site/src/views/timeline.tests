@@ -103,3 +103,36 @@ test "the timeline reaches back 120 seconds, and an erase or a reload empties it
   tab.press("left")
   expect text_of(tab, "#label, .track small") == "Paused | 6:00:00.0 | 6:00:00.0"
 }
+
+test "slow play runs at quarter speed as far as the present, where she stays paused" {
+  set_time_limit(120s)
+  tab = sprint_and_pause()
+  press_times(tab, "left", 32)
+  tab.click("Play slowly")
+  wait(4s)
+  expect dashboard_of(tab) == "6:00:03.4 | 94.6% | 6:00:05.3"
+  expect tab.attribute("Play slowly", "aria-pressed") == "true"
+  wait(10s)
+  expect text_of(tab, "#label, #watch") == "Paused | 6:00:05.6"
+  expect tab.attribute("Play slowly", "aria-pressed") == "false"
+}
+
+test "slow play stops when she presses it again, picks a moment or opens a dialog" {
+  set_time_limit(120s)
+  tab = open_town()
+  tab.press("p")
+  for (way, tenths) in [("again", 1), ("drag", 2), ("right", 2), ("home", 0), ("l", 1), ("?", 1)] {
+    tab.press("home")
+    tab.click("Play slowly")
+    wait(400ms)
+    match way {
+      "again" => tab.click("Play slowly")
+      "drag" => tab.type("Timeline", "50")
+      else => tab.press(way)
+    }
+
+    if way is "l" | "?" { tab.press("escape") }
+    wait(400ms)
+    expect text_of(tab, "#watch") == "6:00:00.{tenths}"
+  }
+}
