@@ -206,11 +206,16 @@ test "the help lists the keys, and they do nothing while it's open" {
   tab = open_town()
   tab.press("?")
   expect tab.has_text(css("dialog"), "Look back, or ahead")
+  for words in ["Pause, or walk on", "Back 0.1 s", "Go to the present", "Standing here, or"] {
+    expect tab.has_text(css("dialog"), words)
+  }
+
+  tab.press("p")
   hold(tab, "up", 1s)
   tab.press("l")
   tab.click("Back to the street")
   wait(1s)
-  expect tab.count(css("dialog")) == 0 and text_of(tab, "#speed") == "0.0%"
+  expect tab.count(css("dialog, #label")) == 0 and text_of(tab, "#speed") == "0.0%"
 }
 
 // Phones either way up, with and without the browser's bars, and each side of where the styles

@@ -15,6 +15,7 @@ pub type Shortcut =
   | forward
   | start
   | present
+  | stand
 
 pub const all = [
   Command { id: Shortcut.stop, label: "Stop", keys: "space" },
@@ -30,6 +31,7 @@ pub const while_paused = [
   Command { id: Shortcut.forward, label: "Forward 0.1 s", keys: "right" },
   Command { id: Shortcut.start, label: "Go to the timeline's start", keys: "home" },
   Command { id: Shortcut.present, label: "Go to the present", keys: "end" },
+  Command { id: Shortcut.stand, label: "Standing here, or your own view", keys: "c" },
   Command { id: Shortcut.walk_on, label: "Walk on", keys: "escape" },
 ]
 
@@ -54,5 +56,6 @@ pub fn press_key(event: KeyEvent) {
     :forward => stroll.step_forward()
     :start => stroll.pick(stroll.journey.ticks_kept())
     :present => stroll.pick(0)
+    :stand => stroll.set_standing(not stroll.journey.is_standing())
   }
 }

@@ -4,7 +4,6 @@ import ./journal
 import ./picture/scene { Scenery }
 import ./rules/lens { Lens }
 import ./rules/errands { Errand }
-import ./rules/eye { Eye }
 import ./rules/journey { Journey }
 import ./rules/offers { Offer }
 import ./rules/spacetime { million, tick }
@@ -35,7 +34,7 @@ pub live giver_nearby = if @is_paused or @journey.outing.is_on_errand() {
 // The view fills the window.
 var window_size = Window.size()
 
-pub live lens = Lens(Eye(@shown.pose), F64(max(@window_size.0, 1)), F64(max(@window_size.1, 1)))
+pub live lens = Lens(@shown.eye(@journey.is_standing()), F64(max(@window_size.0, 1)), F64(max(@window_size.1, 1)))
 
 // The microseconds that have passed for the reader, and haven't yet made up a whole tick.
 var spare_time = 0
@@ -98,6 +97,7 @@ const ticks_in_a_tenth = million / 10 / tick
 pub fn step_back() { pick(@journey.ticks_ago() + ticks_in_a_tenth) }
 pub fn step_forward() { pick(@journey.ticks_ago() - ticks_in_a_tenth) }
 
+pub fn set_standing(is_standing: Bool) { @journey.set_standing(is_standing) }
 pub fn set_playing(is_playing: Bool) { @journey.set_playing(is_playing) }
 
 pub fn open(take next: Overlay) {

@@ -18,6 +18,7 @@ const slow_tick = 4 * tick
 pub data Study {
   // This is 0 at the present.
   ticks_ago: Size = 0,
+  is_standing: Bool = false,
   is_playing: Bool = false,
   // The microseconds that have been played, and haven't yet made up a whole slow tick.
   spare_time: Size = 0,
@@ -41,6 +42,10 @@ pub type Journey {
     @past[i].walker.watch == @outing.walker.watch - (@past.size - i) * tick
   }
   claim if @study is some(study) { study.ticks_ago <= @past.size }
+  // The switch for standing here holds as she changes moments.
+  claim every pub method except [pause, walk_on, set_standing] {
+    @is_standing() == old @is_standing()
+  }
 
 pub fn Journey.new() -> Journey {
   claim result.ticks_kept() == 0 and not result.is_paused()
@@ -50,11 +55,12 @@ pub fn Journey.new() -> Journey {
 
 pub fn Journey.is_paused(self) -> Bool { @study is not none }
 pub fn Journey.is_playing(self) -> Bool { @study?.is_playing == true }
+pub fn Journey.is_standing(self) -> Bool { @study?.is_standing == true }
 pub fn Journey.ticks_kept(self) -> Size { @past.size }
 pub fn Journey.ticks_ago(self) -> Size { @study?.ticks_ago else 0 }
 
 pub fn Journey.pause(edit self) {
-  claim @is_paused() and @ticks_ago() == 0 and not @is_playing()
+  claim @is_paused() and @ticks_ago() == 0 and not @is_playing() and not @is_standing()
 
   @study = Study {}
 }
@@ -69,6 +75,10 @@ pub fn Journey.pick(edit self, ticks_ago: Int) {
   study = @study else return
   @study = Study { ..study, ticks_ago: ticks_ago.clamp(0, @past.size) }
   @set_playing(false)
+}
+
+pub fn Journey.set_standing(edit self, is_standing: Bool) {
+  if edit @study is some(study) { study.is_standing = is_standing }
 }
 
 // There's nothing to play from the present.

@@ -1,8 +1,9 @@
 // One moment of her walk, with all that the page shows of it.
 import ./errands { Errand, Run }
-import ./eye { Pose }
+import ./eye { Eye, Pose }
 import ./logbook { Logbook }
 import ./outing { Outing }
+import ./spacetime { Stride }
 import ./vector { Vector }
 import ./walker { Pace, Walker }
 
@@ -39,3 +40,13 @@ pub fn Snapshot.of(walk: Outing, book: Logbook, new_sights: Set<Errand>) -> Snap
 }
 
 pub fn Snapshot.is_on_errand(self) -> Bool { @run?.outcome == :under_way }
+
+// Her own view of that moment, or that of someone who was standing there.
+pub fn Snapshot.eye(self, is_standing: Bool) -> Eye {
+  // They share a place and a moment, so the same light reaches both from every clock.
+  claim result.pose.point == @walker.eye and result.pose.town_time == @walker.town_time
+  claim result.pose.facing == @pose.facing
+  claim result.pose.stride == if is_standing { Stride { east: 0, north: 0 } } else { @walker.stride }
+
+  Eye(if is_standing { Pose { ..@pose, stride: Stride {} } } else { @pose })
+}

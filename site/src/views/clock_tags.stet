@@ -2,6 +2,7 @@
 import ../rules/clocks { Reading }
 import ../rules/dial { Dial, in_seconds }
 import ../rules/lens { Lens }
+import ../rules/spacetime { Stride }
 import ../rules/vector { up }
 import ../stroll
 
@@ -45,7 +46,7 @@ pub view ClockTags() {
       >
         <span class="sr-only">"{reading.clock.name} "</span>
         <b>{Dial(reading.time).to_the_tenth()}</b>
-        if stroll.shown.walker.pace == 0 {
+        if stroll.lens.eye.pose.stride == Stride {} {
           <small>"light {in_seconds(reading.age)} old"</small>
         } else {
           <small>"ticking at {reading.rate.to_fixed(2)}×"</small>

@@ -1,6 +1,7 @@
 // Her watch, her speed and the town's time, along the bottom of the window.
 import icons { Icon }
 import ../rules/dial { Dial, in_seconds }
+import ../rules/eye { Eye }
 import ../rules/walker { top_pace }
 import ../stroll
 
@@ -17,7 +18,7 @@ pub view Dashboard() {
     <div class="time town">
       <span class="caption">"Town time, here"</span>
       <b id="town-time">{Dial(@visitor.town_time).to_the_tenth()}</b>
-      <small id="gamma">"{stroll.lens.eye.gamma.to_fixed(2)}× your watch"</small>
+      <small id="gamma">"{Eye(stroll.shown.pose).gamma.to_fixed(2)}× your watch"</small>
     </div>
   </section>
 }

@@ -8,5 +8,6 @@ pub view PauseLabel() {
 
   <p id="label" class="panel glass">
     if @ago == 0 { "Paused" } else { "Replay, {in_seconds(@ago)} ago" }
+    if stroll.journey.is_standing() { ", standing here" }
   </p>
 }

@@ -23,3 +23,5 @@
 .track small { color: var(--dim); font-size: 0.68rem; line-height: 1 }
 
 .options { flex: 1 1 auto; display: flex; align-items: center; justify-content: space-between; gap: 0.5rem }
+.options label { display: flex; align-items: center; gap: 0.35rem; min-height: 1.75rem; font-size: 0.8rem }
+.options input { margin: 0 }

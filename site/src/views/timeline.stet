@@ -47,5 +47,16 @@ view Options() {
     >
       <Icon name={if @is_playing { icons.pause } else { icons.play }}/>"Play slowly"
     </button>
+    <label>
+      // The page would otherwise keep Space from the switch.
+      <input
+        type="checkbox"
+        role="switch"
+        checked={stroll.journey.is_standing()}
+        on.change={stroll.set_standing(checked)}
+        on.keydown.space={event.stop_propagation()}
+      />
+      "Standing here"
+    </label>
   </div>
 }

@@ -1,7 +1,7 @@
 import test_tabs { BrowserTab, css, wait }
 import ../helpers {
   ask_to_erase, dashboard_of, hold, open_town, pick_on_map, pixels, press_times, sprint_and_pause,
-  text_of,
+  talk_to_florist, text_of,
 }
 
 with test_tabs
@@ -135,4 +135,60 @@ test "slow play stops when she presses it again, picks a moment or opens a dialo
     wait(400ms)
     expect text_of(tab, "#watch") == "6:00:00.{tenths}"
   }
+}
+
+test "standing here changes the tags and the poster card, and leaves the dashboard hers" {
+  set_time_limit(120s)
+  tab = sprint_and_pause()
+  press_times(tab, "left", 32)
+  hers = text_of(tab, ".dashboard")
+  tab.press("c")
+  expect text_of(tab, "#label") == "Replay, 3.2 s ago, standing here"
+  expect text_of(tab, tower_tag) == "5:59:41.4 | light 21.5 s old"
+  expect text_of(tab, "#poster .caption").lower_ascii().ends_with("at 900 nm")
+  expect text_of(tab, ".dashboard") == hers and text_of(tab, "#speed") == "83.3%"
+  press_times(tab, "left", 8)
+  expect text_of(tab, "#poster p, #watch") == "Too red to see. Walk toward it faster. | 6:00:01.6"
+  expect tab.is_checked("Standing here")
+  tab.press("c")
+  expect text_of(tab, "#poster p") == "“WELCOME, WALKER!”"
+  expect text_of(tab, "#poster .caption").lower_ascii().ends_with("at 441 nm")
+}
+
+test "standing here gives the sky its own color, and lasts only as long as the pause" {
+  tab = open_town()
+  at_rest = tab.color_at(css("#street"), 500.0, 5.0)
+  hold(tab, "up", 2s)
+  tab.press("c")
+  tab.press("p")
+  expect tab.color_at(css("#street"), 500.0, 5.0) != at_rest
+  tab.press_in("Standing here", "space")
+  wait(200ms)
+  expect tab.color_at(css("#street"), 500.0, 5.0) == at_rest
+  expect text_of(tab, "#label") == "Paused, standing here"
+  press_times(tab, "p", 2)
+  expect text_of(tab, "#label") == "Paused" and not tab.is_checked("Standing here")
+}
+
+test "a demonstration that she has studied goes on, and takes the times that the offer gave" {
+  set_time_limit(120s)
+  tab = open_town()
+  talk_to_florist(tab)
+  promise = text_of(tab, "#checked")
+  tab.click("Show me the route")
+  wait(3s)
+  tab.press("p")
+  press_times(tab, "left", 10)
+  tab.press("c")
+  tab.press("l")
+  tab.click("Close the logbook")
+  expect text_of(tab, "#label") == "Replay, 1.0 s ago, standing here"
+  tab.press("p")
+  wait(200ms)
+  expect text_of(tab, tower_tag).contains("ticking at")
+  wait(5s)
+  expect text_of(tab, "#errand .arrived") == "That's the way. Now try it yourself."
+  times = tab.texts(css("#errand b"))
+  (watch, town) = (times[0].replace(" of 11", ""), times[1].replace(" of 32", ""))
+  expect promise.ends_with("takes {watch} on your watch, and {town} in town.")
 }
