@@ -96,3 +96,8 @@ pub fn pixels(tab: BrowserTab) -> List<TestColor> {
     i => tab.color_at(css("#street"), F64(50 + i % 4 * 290), F64(100 + i / 4 * 220)),
   )
 }
+
+// The grown flower's petals and its yellow heart all have far more red than the wall behind them.
+pub fn is_flower_ahead(tab: BrowserTab) -> Bool {
+  tab.color_at(css("#street"), 500.0, 250.0).r > 180
+}

@@ -25,24 +25,35 @@ var spotter = Spotter()
 // The sights that weren't in the logbook when she earned them, and so weren't standing until then.
 pub var new_sights = Set<Errand>()
 
+// A find that this walk made, and what her watch said then.
+pub data Mark { find: Find, watch: Int }
+
+pub var marks = List<Mark>()
+
 pub fn look_around(lens: Lens, visitor: Walker) {
   if posters.being_read(lens) is some(poster) {
-    enter(:poster(poster), lens.eye.pose, "Poster read: “{poster.words()}”")
+    enter(:poster(poster), lens.eye.pose, visitor.watch, "Poster read: “{poster.words()}”")
   }
 
   effect = @spotter.look(lens, visitor, @book) else return
-  enter(:effect(effect), lens.eye.pose, "{explain(effect).title}. {explain(effect).gist}")
+  enter(
+    :effect(effect),
+    lens.eye.pose,
+    visitor.watch,
+    "{explain(effect).title}. {explain(effect).gist}",
+  )
 }
 
 pub fn note_sight(outing: Outing) {
   errand = outing.sight_earned() else return
   if not @book.has(:sight(errand)) { @new_sights.add(errand) }
-  enter(:sight(errand), outing.eye().pose, "A new sight is in your logbook.")
+  enter(:sight(errand), outing.eye().pose, outing.walker.watch, "A new sight is in your logbook.")
 }
 
-fn enter(find: Find, pose: Pose, news: Str) {
+fn enter(find: Find, pose: Pose, watch: Int, news: Str) {
   if @book.has(find) { return }
   @slot.change(book => book.add(Entry { find, pose }))
+  @marks.push(Mark { find, watch })
   toasts.show(news, kind: :success)
 }
 
@@ -52,6 +63,7 @@ pub fn erase() {
   @has_erased = true
   @spotter = Spotter()
   @new_sights = Set<Errand>()
+  @marks = []
   dismiss_news()
 }
 

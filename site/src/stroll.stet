@@ -34,7 +34,8 @@ pub live giver_nearby = if @is_paused or @journey.outing.is_on_errand() {
 // The view fills the window.
 var window_size = Window.size()
 
-pub live lens = Lens(@shown.eye(@journey.is_standing()), F64(max(@window_size.0, 1)), F64(max(@window_size.1, 1)))
+pub live lens =
+  Lens(@shown.eye(@journey.is_standing()), F64(max(@window_size.0, 1)), F64(max(@window_size.1, 1)))
 
 // The microseconds that have passed for the reader, and haven't yet made up a whole tick.
 var spare_time = 0

@@ -1,6 +1,7 @@
 import test_tabs { BrowserTab, becomes_true, css, wait }
 import ./helpers {
-  ask_to_erase, hold, open_town, pick_on_map, save_logbook, spot_on_map, talk_to_florist, text_of,
+  ask_to_erase, hold, is_flower_ahead, open_town, pick_on_map, save_logbook, spot_on_map,
+  talk_to_florist, text_of,
 }
 
 with test_tabs
@@ -9,9 +10,6 @@ with test_tabs
 fn everything(tab: BrowserTab) -> Text {
   "{tab.screen()} {tab.value("Pace")} {tab.attribute(css("#you"), "transform") else "no arrow"}"
 }
-
-// The grown flower's petals and its yellow heart all have far more red than the wall behind them.
-fn is_flower_ahead(tab: BrowserTab) -> Bool { tab.color_at(css("#street"), 500.0, 250.0).r > 180 }
 
 test "after an erase she's back at the start, and the last pupil's flower is gone" {
   set_time_limit(240s)

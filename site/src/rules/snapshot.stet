@@ -46,7 +46,8 @@ pub fn Snapshot.eye(self, is_standing: Bool) -> Eye {
   // They share a place and a moment, so the same light reaches both from every clock.
   claim result.pose.point == @walker.eye and result.pose.town_time == @walker.town_time
   claim result.pose.facing == @pose.facing
-  claim result.pose.stride == if is_standing { Stride { east: 0, north: 0 } } else { @walker.stride }
+  claim result.pose.stride
+    == if is_standing { Stride { east: 0, north: 0 } } else { @walker.stride }
 
   Eye(if is_standing { Pose { ..@pose, stride: Stride {} } } else { @pose })
 }

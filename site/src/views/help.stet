@@ -22,7 +22,9 @@ pub view Help() {
       <shortcuts.Sheet commands={held}/>
       <shortcuts.Sheet commands={commands.all}/>
     </div>
-    <p>"Pause to hold the picture still, and to go back over the last two minutes of your walk. “Standing here” shows what someone at rest would have seen from the same spot."</p>
+    <p>
+      "Pause to hold the picture still, and to go back over the last two minutes of your walk. “Standing here” shows what someone at rest would have seen from the same spot."
+    </p>
     <shortcuts.Sheet class="paused-keys" commands={commands.while_paused}/>
     <p class="muted">
       "Shapes, clocks and wavelengths follow special relativity, with light slowed to 4 m/s. The glare is toned down, and how paint looks beyond the rainbow is made up. Time stops while a window like this one is open."

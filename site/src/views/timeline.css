@@ -25,3 +25,17 @@
 .options { flex: 1 1 auto; display: flex; align-items: center; justify-content: space-between; gap: 0.5rem }
 .options label { display: flex; align-items: center; gap: 0.35rem; min-height: 1.75rem; font-size: 0.8rem }
 .options input { margin: 0 }
+
+/* The thumb's middle stays half a thumb inside the track. */
+.track i {
+  position: absolute;
+  top: -0.15rem;
+  left: calc(10px + var(--along) * (100% - 20px) - 4px);
+  border: 4px solid transparent;
+  border-top: 7px solid #7dffc8;
+  pointer-events: none;
+}
+
+.marks { flex: 1 0 100%; display: flex; gap: 0.3rem; min-width: 0; overflow-x: auto; scrollbar-width: thin }
+.marks button { flex: none; color: #7dffc8; outline-offset: -2px }
+.marks button[aria-current=true] { background: #7dffc8; color: var(--night) }

@@ -1,12 +1,18 @@
 // The controls of a pause, with which she picks a moment of her walk.
 import icons { Icon }
+import ../journal
 import ../rules/dial { Dial }
+import ../rules/logbook { Find }
 import ../rules/spacetime { tick }
 import ../stroll
+import ./explanations { explain }
+import ./stories { story_of }
 
 pub view Timeline() {
   live ticks = stroll.journey.ticks_kept()
   live present = stroll.journey.outing.walker.watch
+  live start = @present - @ticks * tick
+  live marks = journal.marks.filter(mark => mark.watch >= @start)
 
   <section class="timeline glass" aria-label="Replay">
     <div class="scrubber">
@@ -24,7 +30,10 @@ pub view Timeline() {
           value={@ticks - stroll.journey.ticks_ago()}
           on.input={stroll.pick(@ticks - value)}
         />
-        <small>{Dial(@present - @ticks * tick).to_the_tenth()}</small>
+        for i, mark in @marks key i {
+          <i style.--along={F64((mark.watch - @start) / tick) / F64(@ticks)}></i>
+        }
+        <small>{Dial(@start).to_the_tenth()}</small>
         <small>{Dial(@present).to_the_tenth()}</small>
       </div>
       <button class="small icon" aria-label="Forward 0.1 s" on.click={stroll.step_forward()}>
@@ -32,7 +41,29 @@ pub view Timeline() {
       </button>
     </div>
     <Options/>
+    // Finds can be a moment apart, so their names go in a row of their own.
+    if not @marks.is_empty() {
+      <div class="marks" role="group" aria-label="Finds">
+        for i, mark in @marks key i {
+          <button
+            class="small"
+            aria-current={mark.watch == stroll.shown.walker.watch}
+            on.click={stroll.pick((@present - mark.watch) / tick)}
+          >
+            {name_of(mark.find)}
+          </button>
+        }
+      </div>
+    }
   </section>
+}
+
+fn name_of(find: Find) -> Text {
+  match find {
+    :effect(effect) => explain(effect).title
+    :poster(poster) => "The {poster.place} poster"
+    :sight(errand) => story_of(errand).title
+  }
 }
 
 view Options() {

@@ -1,12 +1,13 @@
 import test_tabs { BrowserTab, css, wait }
 import ../helpers {
-  ask_to_erase, dashboard_of, hold, open_town, pick_on_map, pixels, press_times, sprint_and_pause,
-  talk_to_florist, text_of,
+  ask_to_erase, dashboard_of, hold, is_flower_ahead, open_town, pick_on_map, pixels, press_times,
+  sprint_and_pause, talk_to_florist, text_of,
 }
 
 with test_tabs
 
 const tower_tag = "[data-clock='Gate Tower'] :is(b, small)"
+const marks = ".marks button"
 
 test "the keys step a tenth of a second, or jump to either end, and she walks on from the present" {
   set_time_limit(120s)
@@ -97,7 +98,7 @@ test "the timeline reaches back 120 seconds, and an erase or a reload empties it
   expect text_of(tab, "#label, #watch") == "6:00:00.0"
   wait(2s)
   tab.press("p")
-  expect text_of(tab, ".track small") == "6:00:00.0 | 6:00:02.0"
+  expect text_of(tab, ".track small") == "6:00:00.0 | 6:00:02.0" and text_of(tab, marks) == ""
   tab.reload()
   tab.press("p")
   tab.press("left")
@@ -191,4 +192,88 @@ test "a demonstration that she has studied goes on, and takes the times that the
   times = tab.texts(css("#errand b"))
   (watch, town) = (times[0].replace(" of 11", ""), times[1].replace(" of 32", ""))
   expect promise.ends_with("takes {watch} on your watch, and {town} in town.")
+}
+
+test "a mark goes to the moment in its logbook entry, and a replay catches nothing" {
+  set_time_limit(240s)
+  tab = open_town()
+  hold(tab, "up", 1200ms)
+  tab.press("space")
+  wait(5s)
+  tab.press("p")
+  expect text_of(tab, marks) == "The High Street poster | Blueshift | Clocks that disagree"
+  expect tab.count(css(".track i")) == 3
+  tab.click("Blueshift")
+  expect dashboard_of(tab) == "6:00:01.0 | 34.5% | 6:00:01.0"
+  tab.press("l")
+  expect tab.texts(css("article small"))[0] == "At 34.5% of light speed, 6:00:01 town time"
+  tab.click("Close the logbook")
+  press_times(tab, "right", 6)
+  expect text_of(tab, "#watch, #speed") == "6:00:01.6 | 61.6%"
+  wait(10s)
+  tab.click("Play slowly")
+  wait(20s)
+  expect text_of(tab, "#label") == "Paused"
+  tab.click("Walk on")
+  wait(400ms)
+  expect text_of(tab, "#finds, #hint p") == "3/22 | Go faster than 55% of light speed."
+  expect tab.count(css(".toast")) == 0
+}
+
+test "only this walk's finds have marks, until they're over 120 seconds old or she erases them" {
+  set_time_limit(480s)
+  tab = open_town(width: 400, height: 700)
+  for is_erased in [true, false] {
+    helpers.save_logbook(tab, [:effect(:old_light), :poster(:welcome)])
+    hold(tab, "up", 600ms)
+    tab.press("space")
+    if not is_erased { wait(120s) }
+    tab.press("p")
+    expect text_of(tab, marks) == "Blueshift"
+    if is_erased { ask_to_erase(tab, "Erase") } else { tab.press("p") }
+    wait(200ms)
+    tab.press("p")
+    expect text_of(tab, "#label, {marks}") == "Paused"
+    tab.press("p")
+  }
+}
+
+test "a replay has the errand's card, the pin and the sight as they were" {
+  set_time_limit(240s)
+  tab = open_town()
+  talk_to_florist(tab)
+  tab.click("Take the errand")
+  expect text_of(tab, "#watch") == "6:00:05.8"
+  tab.key_down("up")
+  wait(3s)
+  under_way = text_of(tab, "#errand p, #errand b, #pin")
+  expect under_way.starts_with("Hurry to the North End. Follow the green pin. | 3.0 s of 11 | ")
+  wait(18s)
+  expect is_flower_ahead(tab)
+  tab.press("p")
+  tab.type("Timeline", "{8_800 / 4}")
+  expect text_of(tab, "#errand p, #errand b, #pin") == under_way and tab.is_visible(css("#pin"))
+
+  tab.click(css(marks, text: "The moonflower"))
+  expect tab.count(css("#errand .arrived")) == 1 and tab.count(css("#pin")) == 0
+  arrival = tab.value("Timeline").to_int() else panic("the timeline has no value")
+  tab.press("c")
+  wait(200ms)
+  expect not has_petals(tab)
+  tab.type("Timeline", "{arrival - 1}")
+  expect tab.count(css("#errand .under_way")) == 1
+
+  tab.type("Timeline", "{5_700 / 4}")
+  tab.press("e")
+  expect tab.count(css("#errand, dialog")) == 0
+  tab.click("Walk on")
+  for _ in 0..6 {
+    wait(1s)
+    expect is_flower_ahead(tab) and has_petals(tab)
+  }
+}
+
+// Whether there's a petal anywhere up the middle of the wall ahead, for someone who's at rest.
+fn has_petals(tab: BrowserTab) -> Bool {
+  [250.0, 275.0, 300.0].any(y => tab.color_at(css("#street"), 500.0, y).b > 230)
 }
