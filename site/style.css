@@ -36,10 +36,17 @@ main.paused :is(#street, #map) { cursor: default }
   pointer-events: none;
 }
 
+/* A pause adds the chart under the cards, and the timeline over the dashboard. */
 .paused .panels {
-  grid-template-areas: "bar bar" "cards map" "timeline timeline" "dashboard dashboard";
-  grid-template-rows: auto minmax(0, 1fr) auto auto;
+  grid-template:
+    "bar bar bar" auto
+    "cards . map" minmax(0, 1fr)
+    "chart . map" auto
+    "chart timeline map" min-content
+    "chart dashboard map" min-content / minmax(18.5rem, 1fr) minmax(0, 46rem) minmax(max-content, 1fr);
 }
+
+.paused .cards, #chart { max-width: 18.5rem; overflow-y: auto; border-radius: 14px }
 
 .panels > :not(header), .panels > header button { pointer-events: auto }
 

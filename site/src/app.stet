@@ -11,6 +11,7 @@ import ./rules/outing { Outing }
 import ./rules/posters
 import ./rules/spotter { Spotter }
 import ./stroll
+import ./views/clock_chart { ClockChart }
 import ./views/clock_tags { ClockTags }
 import ./views/dashboard { Dashboard }
 import ./views/errand_card { ErrandCard }
@@ -71,7 +72,10 @@ view Page() {
         if not stroll.shown.is_on_errand() { <PosterCard/> }
       </div>
       <TownMap/>
-      if stroll.is_paused { <Timeline/> }
+      if stroll.is_paused {
+        <ClockChart/>
+        <Timeline/>
+      }
       <Dashboard/>
     </div>
     if stroll.shown.run?.next_stop() is some(stop) { <GoalPin stop={stop}/> }

@@ -41,6 +41,24 @@ pub fn time_shown(hub: Point, pose: Pose) -> Int {
   moment_seen(hub, pose.point, pose.town_time)
 }
 
+// The time on the face that's nearest to her, whether or not she can see it. That's the latest of
+// the four, since its light has the shortest way to come.
+pub fn Clock.nearest_time(self, pose: Pose) -> Int {
+  claim any side in sides {
+    light_covers(@face(side), pose.point, pose.town_time - result)
+  }
+
+  claim every side in sides {
+    not light_covers(@face(side), pose.point, pose.town_time - (result + 1))
+  }
+
+  sides.map(side => time_shown(@face(side), pose)).max() else panic("a clock has four faces")
+}
+
+const sides = [Vector(0.0, 1.0), Vector(1.0, 0.0), Vector(0.0, -1.0), Vector(-1.0, 0.0)]
+
+fn Clock.face(self, outward: Vector) -> Point { town.point_at(@hub(outward)) }
+
 // No step of hers makes any clock run backward.
 pub proof fn no_step_turns_it_back(hub: Point, before: Walker, after: Walker) {
   require is_one_step(before, after)

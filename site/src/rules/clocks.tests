@@ -45,6 +45,20 @@ test "from anywhere, a tag gives the time of a face that's turned to her, by tha
   }
 }
 
+test "from anywhere, even under the gate, the tower's nearest time is its nearest face's" (
+  x: i8,
+  y: u8,
+) {
+  for spot in [Vector(F64(x) / 2.5, F64(y) / 1.5, 1.7), Vector(0.0, 117.0, 1.7)] {
+    there = eye_at(spot, north: 0)
+    faces = [(0.0, 114.0), (0.0, 122.0), (4.0, 118.0), (-4.0, 118.0)]
+    meters = faces.map(((east, north)) => (Vector(east, north, 17.5) - spot).length()).sorted()[0]
+    time = tower.nearest_time(there.pose)
+    expect (F64(time) / 1e6).is_near(-meters / 4.0, 1e-5)
+    expect readings(there).all(reading => reading.clock != tower or reading.time == time)
+  }
+}
+
 test "however she walks, the tower's clock never runs backward" (moves: List<Move>) {
   hub = town.point_at(tower.center)
   var visitor = Walker()

@@ -7,7 +7,7 @@ import ./outing { Input, Outing }
 import ./snapshot { Snapshot }
 import ./spacetime { million, tick }
 import ./vector { Vector }
-import ./walker { Pace }
+import ./walker { Pace, Walker }
 
 const most_ticks_kept = 120 * million / tick
 
@@ -111,6 +111,13 @@ pub fn Journey.shown(self, book: Logbook, new_sights: Set<Errand>) -> Snapshot {
 
   ago = @ticks_ago()
   if ago == 0 { Snapshot.of(@outing, book, new_sights) } else { @past[@past.size - ago] }
+}
+
+pub fn Journey.walker_at(self, ticks_ago: Size) -> Walker {
+  require ticks_ago <= @ticks_kept()
+  claim result.watch == @outing.walker.watch - ticks_ago * tick
+
+  if ticks_ago == 0 { @outing.walker } else { @past[@past.size - ticks_ago].walker }
 }
 
 pub fn Journey.tick(edit self, input: Input, book: Logbook, new_sights: Set<Errand>) {

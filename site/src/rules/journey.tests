@@ -1,6 +1,5 @@
 import ./eye { Pose }
 import ./logbook { Entry }
-import ./walker { Walker }
 
 pub fn live_for(edit journey: Journey, ticks: Int, input: Input = Input {}) {
   for _ in 0..ticks { journey.tick(input, Logbook(), Set()) }
