@@ -36,17 +36,7 @@ main.paused :is(#street, #map) { cursor: default }
   pointer-events: none;
 }
 
-/* A pause adds the chart under the cards, and the timeline over the dashboard. */
-.paused .panels {
-  grid-template:
-    "bar bar bar" auto
-    "cards . map" minmax(0, 1fr)
-    "chart . map" auto
-    "chart timeline map" min-content
-    "chart dashboard map" min-content / minmax(18.5rem, 1fr) minmax(0, 46rem) minmax(max-content, 1fr);
-}
-
-.paused .cards, #chart { max-width: 18.5rem; overflow-y: auto; border-radius: 14px }
+.controls { display: contents }
 
 .panels > :not(header), .panels > header button { pointer-events: auto }
 
@@ -112,4 +102,55 @@ kbd:not(.shortcut) { border-color: rgb(255 255 255 / 0.4); background: rgb(255 2
   /* The title and the news keep clear of the middle, where the tower's tag and the pin are. */
   h1 { overflow: hidden; clip-path: inset(50%) }
   .toasts { --toasts-inset: auto var(--edge) 5rem auto; max-width: calc(50% - 2.5rem) }
+}
+
+/* A pause adds the chart under the cards, and the timeline over the dashboard. */
+.paused .panels {
+  grid-template:
+    "bar bar bar" auto
+    "cards controls map" minmax(0, 1fr)
+    "chart controls map" auto / minmax(18.5rem, 1fr) minmax(0, 46rem) minmax(max-content, 1fr);
+}
+
+.paused .controls { grid-area: controls; align-self: end; display: flex; flex-direction: column; gap: inherit }
+.paused .cards { overflow-y: auto; border-radius: 14px }
+
+@media (min-width: 1000px) { .paused .cards, #chart { max-width: 18.5rem } }
+
+@media (max-width: 999px) {
+  .paused .panels {
+    grid-template: "bar bar" auto "cards map" minmax(0, 1fr) "chart controls" auto / 16rem minmax(0, 1fr);
+  }
+}
+
+/* On a phone the panels keep out of the middle, and the chart opens in place of the cards. */
+@media (max-width: 700px), (max-height: 560px) {
+  .paused .panels {
+    grid-template:
+      "bar bar" auto
+      "cards map" auto
+      "chart chart" minmax(0, 1fr)
+      "controls controls" auto / minmax(0, 18.5rem) minmax(6.4rem, 1fr);
+  }
+
+  .paused h1 { overflow: hidden; clip-path: inset(50%); white-space: nowrap }
+  .paused .cards { max-height: calc(40dvh - 3rem) }
+  .panels:has(.fold[aria-expanded=false]) #chart { display: none }
+  .panels:has(.fold[aria-expanded=true]) .cards > :not(#label) { display: none }
+}
+
+@media (max-width: 559px), (max-width: 700px) and (min-height: 561px) {
+  .panels:has(.fold[aria-expanded=true]) .map { display: none }
+}
+
+@media (max-height: 560px) and (min-width: 560px) {
+  .paused .panels {
+    grid-template:
+      "cards bar bar bar" auto
+      "chart . dashboard map" minmax(0, 1fr)
+      "timeline timeline timeline timeline" auto / min(18.5rem, 35%) minmax(0, 1fr) auto auto;
+  }
+
+  .paused .controls { display: contents }
+  .panels:has(.fold[aria-expanded=false]) .cards { grid-row-end: chart; max-height: 100% }
 }

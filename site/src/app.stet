@@ -72,11 +72,11 @@ view Page() {
         if not stroll.shown.is_on_errand() { <PosterCard/> }
       </div>
       <TownMap/>
-      if stroll.is_paused {
-        <ClockChart/>
-        <Timeline/>
-      }
-      <Dashboard/>
+      if stroll.is_paused { <ClockChart/> }
+      <div class="controls">
+        if stroll.is_paused { <Timeline/> }
+        <Dashboard/>
+      </div>
     </div>
     if stroll.shown.run?.next_stop() is some(stop) { <GoalPin stop={stop}/> }
     match stroll.overlay {

@@ -292,6 +292,74 @@ test "on a phone, either way up, nothing overlaps or is cut off" {
   expect not tab.overflows_horizontally(css(".dashboard"))
 }
 
+// The windows in which a pause's panels overlap, are cut off, or cover the middle of the view.
+fn paused_misfits(tab: BrowserTab) -> List<(Int, Int)> {
+  var found = List<(Int, Int)>()
+  for (width, height) in windows[..] + [(568, 320), (768, 1024), (999, 600), (1200, 701)] {
+    tab.resize(width, height)
+    wait(200ms)
+    (wide, high) = (F64(width), F64(height))
+    window = BoundingBox { x: 0.0, y: 0.0, width: wide, height: high }
+    middle = BoundingBox { x: 0.39 * wide, y: 0.4 * high, width: 0.22 * wide, height: 0.25 * high }
+    boxes = tab.bounding_boxes(css("header button, .cards, .map, #chart, .timeline, .dashboard"))
+    (cards, timeline) = (tab.bounding_box(css(".cards")), tab.bounding_box(css(".timeline")))
+    fits = boxes.all(box => holds(window, box) and boxes.count(other => other.overlaps(box)) == 1)
+      and not boxes.any(box => box.overlaps(middle))
+      and tab.bounding_boxes(css("#label, #errand")).all(box => holds(cards, box))
+      and tab.bounding_boxes(css(".scrubber > *, .options > *")).all(box => holds(timeline, box))
+      and not tab.overflows_horizontally(css(".dashboard"))
+      and not (tab.is_visible(css("#chart")) and tab.overflows_horizontally(css("#chart")))
+    if not fits { found.push((width, height)) }
+  }
+
+  found
+}
+
+test "in a window of any shape, a pause fits and leaves the middle clear, with its chart open too" {
+  set_time_limit(240s)
+  tab = open_town()
+  talk_to_florist(tab)
+  tab.click("Take the errand")
+  wait(1s)
+  for key in ["p", "left", "c"] { tab.press(key) }
+  expect paused_misfits(tab) == []
+  tab.resize(320, 568)
+  tab.click("Chart")
+  expect tab.is_visible(css("#chart")) and paused_misfits(tab) == []
+}
+
+test "on a phone, the racing tower has its tag, and every control of a pause works by touch" {
+  set_time_limit(120s)
+  (width, height) = each((390, 780), (320, 568), (640, 300))
+  tab = test_tabs.open_blank_tab()
+  tab.add_touch_screen()
+  tab.resize(width, height)
+  tab.set_frame_rate(5)
+  tab.visit("/")
+  wait(400ms)
+  tab.type("Pace", "13000")
+  wait(3s)
+  tab.tap("Pause")
+  expect text_of(tab, "[data-clock='Gate Tower'] b, #speed") == "5:59:45.0 | 86.1%"
+
+  // The tower reaches from its tag down to the horizon.
+  tag = tab.bounding_box(css("[data-clock='Gate Tower']"))
+  tower = BoundingBox { ..tag, height: 0.6 * F64(height) - tag.y }
+  expect not tab.bounding_boxes(css(".glass, .toast")).any(box => box.overlaps(tower))
+
+  for control in ["The crowded view", "Blueshift", "Back 0.1 s", "Back 0.1 s", "Forward 0.1 s"] {
+    tab.tap(control)
+  }
+
+  expect text_of(tab, "#watch") == "6:00:00.9" and not tab.is_visible(css("#chart"))
+  for control in ["Timeline", "Standing here", "Chart", "Play slowly"] { tab.tap(control) }
+  wait(600ms)
+  expect text_of(tab, "#label, #chart .watch b") == "Replay, 1.5 s ago, standing here | 6:00:01.8"
+  tab.tap("Walk on")
+  wait(200ms)
+  expect text_of(tab, "#watch") == "6:00:03.6"
+}
+
 test "the town is still there after the window is resized behind a dialog" {
   tab = open_town()
   tab.press("l")

@@ -20,3 +20,18 @@ li::before { content: ""; flex: 0 1 1.1em; border-top: 2px solid }
 li.watch::before { border-top-style: dashed }
 li b { margin-left: auto; color: inherit }
 p { color: var(--dim); font-size: 0.9em }
+
+@media (max-width: 700px), (max-height: 560px) {
+  #chart { align-self: start; max-height: 100%; overflow-y: auto; font-size: 0.72rem; line-height: 1.25 }
+  svg { height: clamp(2.75rem, 100dvh - 16rem, 10rem) }
+}
+
+/* On a phone that's upright, the readings go beside the lines. */
+@media (max-width: 559px), (max-width: 700px) and (min-height: 561px) {
+  #chart { grid-template-columns: minmax(0, 1fr) auto; column-gap: 0.6rem; line-height: 1.15 }
+  svg { height: clamp(4.5rem, 40dvh - 9rem, 10rem) }
+  ul { align-self: center }
+  li { display: grid; grid-template-columns: 1.1em auto; row-gap: 0 }
+  li b { grid-column: 2; margin: 0 }
+  p { grid-column: 1 / -1 }
+}

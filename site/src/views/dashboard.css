@@ -40,3 +40,19 @@
   .speed { grid-column: auto; grid-row: auto; row-gap: 0 }
   .speed b { font-size: 1.15rem }
 }
+
+/* Where room is short, a pause leaves out the controls that she can't use. */
+@media (max-width: 1199px), (max-height: 700px) {
+  .dashboard.held { grid-template-columns: 1fr auto 1fr; column-gap: 0.4rem; padding: 0.25rem 0.6rem }
+  .held .speed { grid-area: auto; display: block }
+  .held .speed :is(button, input) { display: none }
+  .held .time { line-height: 1.15 }
+  .held :is(.time, .speed) b { font-size: 1.1rem }
+  .held :is(.caption, small) { font-size: 0.7rem; letter-spacing: 0; text-transform: none }
+}
+
+/* Held sideways, it then stands beside the map. */
+@media (max-height: 560px) and (min-width: 560px) {
+  .dashboard.held { grid-template-columns: 5.75rem; row-gap: 0.4rem; text-align: right }
+  .held .speed p { text-align: right }
+}

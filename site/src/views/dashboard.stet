@@ -8,7 +8,7 @@ import ../stroll
 pub view Dashboard() {
   live visitor = stroll.shown.walker
 
-  <section class="dashboard glass" aria-label="Dashboard">
+  <section class="dashboard glass" class.held={stroll.is_paused} aria-label="Dashboard">
     <div class="time watch">
       <span class="caption">"Your watch"</span>
       <b id="watch">{Dial(@visitor.watch).to_the_tenth()}</b>

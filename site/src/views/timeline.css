@@ -39,3 +39,12 @@
 .marks { flex: 1 0 100%; display: flex; gap: 0.3rem; min-width: 0; overflow-x: auto; scrollbar-width: thin }
 .marks button { flex: none; color: #7dffc8; outline-offset: -2px }
 .marks button[aria-current=true] { background: #7dffc8; color: var(--night) }
+
+.fold { display: none }
+.options .fold[aria-expanded=true] { background: rgb(255 255 255 / 0.28) }
+
+@media (max-width: 700px), (max-height: 560px) {
+  .timeline { width: 100%; row-gap: 0.25rem; padding: 0.3rem 0.4rem }
+  .fold { display: inline-flex }
+  .marks { scrollbar-width: none }
+}

@@ -67,6 +67,8 @@ fn name_of(find: Find) -> Text {
 }
 
 view Options() {
+  // On a phone, style.css shows the chart only while its button is expanded.
+  var is_chart_open = false
   live is_playing = stroll.journey.is_playing()
 
   <div class="options">
@@ -89,5 +91,12 @@ view Options() {
       />
       "Standing here"
     </label>
+    <button
+      class="small fold"
+      aria-expanded={@is_chart_open}
+      on.click={@is_chart_open = not @is_chart_open}
+    >
+      "Chart"
+    </button>
   </div>
 }

@@ -68,7 +68,7 @@ fn all_that_shows(tab: BrowserTab) -> List<Text?> {
 
 test "a replay has the picture, the tags, the dashboard, the map and the card that she saw then" {
   set_time_limit(120s)
-  tab = open_town()
+  tab = open_town(width: 1280, height: 800)
   var seen = List<List<Text?>>()
   for key in ["up", "up", "right", "b", "map", "space"] {
     if key == "map" { pick_on_map(tab, 0.0, 90.0) } else { hold(tab, key, 200ms) }

@@ -25,7 +25,7 @@ pub view TownMap() {
   <figure class="map glass" aria-label="Map of the town">
     <Plan id="map" arrow_id="you" on.click={walk_to_click(event)}/>
     <Key/>
-    <figcaption>"Pick a spot to walk to"</figcaption>
+    if not stroll.is_paused { <figcaption>"Pick a spot to walk to"</figcaption> }
     <button class="small" on.click={stroll.open(:map)}>"Key"</button>
   </figure>
 }
