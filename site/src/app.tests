@@ -218,6 +218,13 @@ test "the help lists the keys, and they do nothing while it's open" {
   expect tab.count(css("dialog, #label")) == 0 and text_of(tab, "#speed") == "0.0%"
 }
 
+test "the help opens at its top, though it's taller than the window" {
+  tab = open_town()
+  tab.press("?")
+  sheet = tab.bounding_box(css("dialog"))
+  expect tab.bounding_boxes(css("dialog h2, dialog button")).all(box => holds(sheet, box))
+}
+
 // Phones either way up, with and without the browser's bars, and each side of where the styles
 // change.
 const windows = [
