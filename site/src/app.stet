@@ -7,6 +7,7 @@ import ./commands
 import ./input
 import ./journal
 import ./rules/logbook { Logbook }
+import ./rules/offers { Offer }
 import ./rules/outing { Outing }
 import ./rules/posters
 import ./rules/spotter { Spotter }
@@ -29,6 +30,11 @@ import ./views/town_map { MapSheet, TownMap }
 // Only a frame moves the world on, so no button or key can pass time behind a dialog.
 claim never uses Outing.tick except [stroll.advance]
 claim never uses stroll.advance except [street.animate]
+
+// Nothing is caught, read or earned while she's paused, and `talk` claims the same of an offer.
+claim before Spotter.look(_, _, _, _) { stroll.is_walking returned true }
+claim before Logbook.add(_, _) { stroll.is_walking returned true }
+claim never uses Offer.find except [stroll.talk]
 
 // The visit is started over only once she has agreed, and the logbook is erased only with it.
 claim before stroll.start_over() { dialog.confirm returned true }

@@ -48,7 +48,7 @@ pub fn advance(milliseconds: F64) {
   @window_size = Window.size()
   if @overlay is not none { return }
   time = (milliseconds * 1000.0).round().to_int_clamped(0, longest_frame)
-  if @journey.is_paused() { return @journey.play(time) }
+  if not is_walking() { return @journey.play(time) }
   @spare_time += time
   while @spare_time >= tick {
     @spare_time -= tick
@@ -59,6 +59,10 @@ pub fn advance(milliseconds: F64) {
 
   journal.look_around(@lens, @journey.outing.walker)
 }
+
+// The claims in app.stet name this. If they named `is_paused`, which the keys reach too, the prover
+// would have to read widgets/shortcuts, and it gets stuck there.
+fn is_walking() -> Bool { not @journey.is_paused() }
 
 fn finish() {
   // A key that's still down at the finish would carry her past the sight.
@@ -120,6 +124,9 @@ pub fn start_over() {
 
 // The world stands still while they talk, so the offer's route starts from just where she is.
 pub fn talk() {
+  claim before Offer.find(_, _) { Journey.is_paused returned false }
+
+  if @journey.is_paused() { return }
   errand = @giver_nearby else return
   open(:talk(errand, Offer.find(errand, @journey.outing.walker)))
 }

@@ -7,7 +7,7 @@ import ./outing { Input, Outing }
 import ./snapshot { Snapshot }
 import ./spacetime { million, tick }
 import ./vector { Vector }
-import ./walker { Pace, Walker }
+import ./walker { Pace, Walker, is_one_step }
 
 const most_ticks_kept = 120 * million / tick
 
@@ -35,7 +35,9 @@ pub type Journey {
     if old @is_paused() or @is_paused() { identical(@outing, old @outing) }
   }
   // Only a tick changes what she has lived.
-  claim every pub method except [tick] { identical(@past, old @past) }
+  claim every pub method except [tick] {
+    identical(@past, old @past) and @outing.walker == old @outing.walker
+  }
   // That's the last 120 seconds of her watch, or the whole visit, in order and without a gap.
   claim @past.size * tick == min(@outing.walker.watch, 120 * million)
   claim every i in 0..@past.size {
@@ -121,7 +123,11 @@ pub fn Journey.walker_at(self, ticks_ago: Size) -> Walker {
 }
 
 pub fn Journey.tick(edit self, input: Input, book: Logbook, new_sights: Set<Errand>) {
-  claim if old @is_paused() { identical(self, old self) }
+  claim if old @is_paused() {
+    identical(self, old self)
+  } else {
+    is_one_step(old @outing.walker, @outing.walker)
+  }
 
   // The moment that she leaves is kept just as it was, and so are those before it.
   claim if not old @is_paused() {
@@ -131,9 +137,20 @@ pub fn Journey.tick(edit self, input: Input, book: Logbook, new_sights: Set<Erra
   }
 
   if @is_paused() { return }
-  if @past.size == most_ticks_kept { @past.pop_front() }
-  @past.push_back(Snapshot.of(@outing, book, new_sights))
+  keep(edit @past, Snapshot.of(@outing, book, new_sights))
   @outing.tick(input)
+}
+
+fn keep(edit past: Deque<Snapshot>, take latest: Snapshot) {
+  claim past.size
+    == if old past.size == most_ticks_kept { most_ticks_kept } else { old past.size + 1 }
+  claim identical(past[past.size - 1], latest)
+  claim every i in 0..past.size - 1 {
+    identical(past[i], (old past)[i + old past.size + 1 - past.size])
+  }
+
+  if past.size == most_ticks_kept { past.pop_front() }
+  past.push_back(latest)
 }
 
 pub fn Journey.set_pace(edit self, pace: Pace) {
