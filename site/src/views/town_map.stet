@@ -15,9 +15,9 @@ const width = 114.0
 const height = 188.0
 
 fn walk_to_click(event: PointerEvent) {
-  stroll.walk_to(
-    Vector(left + event.x / event.width * width, -(top + event.y / event.height * height))
-  )
+  // A click gives its pixel's top left corner, which can be most of a meter from its middle.
+  (across, down) = ((event.x + 0.5) / event.width, (event.y + 0.5) / event.height)
+  stroll.walk_to(Vector(left + across * width, -(top + down * height)))
 }
 
 // On a phone it's too small for its names and its key, so it has a button for `MapSheet` instead.

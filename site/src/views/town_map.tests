@@ -17,6 +17,13 @@ test "a click on a house walks her to the street beside it, where she stops" {
   expect text_of(tab, "#speed") == "0.0%" and tab.count(css(".destination")) == 0
 }
 
+test "a click in the middle of the High Street sends her to its middle" {
+  tab = open_town()
+  pick_on_map(tab, 0.0, 159.0)
+  expect tab.attribute(css(".destination"), "cx") == "0"
+  expect tab.attribute(css(".destination"), "cy") == "-159"
+}
+
 test "a key takes the controls back from the guide, and Stop does too" {
   tab = open_town()
   pick_on_map(tab, 0.0, 160.0)
