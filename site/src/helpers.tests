@@ -61,6 +61,37 @@ pub fn talk_to_florist(tab: BrowserTab) {
   tab.click("Talk to the florist")
 }
 
+// Presses one of the offer's buttons, sets the slider, and waits for the run to end.
+pub fn run_at(tab: BrowserTab, button: Str, pace: Str) {
+  tab.click(button)
+  tab.type("Pace", pace)
+  wait_for_the_end(tab)
+}
+
+pub fn wait_for_the_end(tab: BrowserTab) {
+  expect test_tabs.becomes_true(12s, () => tab.count(css("#errand .under_way")) == 0)
+}
+
+// A new visit, as far as her arrival with the moonflower.
+pub fn first_run(pace: Str = "19500") -> BrowserTab {
+  tab = open_town()
+  talk_to_florist(tab)
+  run_at(tab, "Take the errand", pace)
+  tab
+}
+
+pub fn walk_by_map(tab: BrowserTab, x: F64, y: F64) {
+  pick_on_map(tab, x, y)
+  expect test_tabs.becomes_true(30s, () => tab.count(css(".destination")) == 0)
+}
+
+// Leaves her standing by the florist and facing north, and starts a conversation.
+pub fn come_back(tab: BrowserTab) {
+  walk_by_map(tab, 0.0, 36.0)
+  walk_by_map(tab, 0.0, 54.0)
+  tab.click("Talk to the florist")
+}
+
 // Saves a logbook with just these finds, as another tab or an earlier visit would have.
 pub fn save_logbook(tab: BrowserTab, finds: [Find]) {
   var book = Logbook()

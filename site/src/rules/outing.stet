@@ -37,6 +37,8 @@ pub type Outing {
   pub readonly is_demonstration: Bool = false,
   // Every beginning of a sight in this visit. She may still be seeing one that isn't the latest.
   pub readonly sights_begun: List<Beginning> = [],
+  // The least time on her watch of her own arrivals, for each errand that has had one.
+  pub readonly bests: Map<Errand, Int> = Map(),
   glance: Int = 0,
   pilot: Pilot = :herself,
 }
@@ -56,8 +58,17 @@ pub type Outing {
   claim if @is_demonstration and @run is some(run) { run.outcome is :under_way | :arrived }
   // Only a tick begins a sight.
   claim every pub method except [tick] { identical(@sights_begun, old @sights_begun) }
+  // Only a tick sets a best, and nothing loses one or makes it worse.
+  claim every pub method except [tick] { identical(@bests, old @bests) }
+  claim every pub method {
+    every errand, best in old @bests { @bests.get(errand) is some(now) and now <= best }
+  }
 
-pub fn Outing.new() -> Outing { Outing {} }
+pub fn Outing.new() -> Outing {
+  claim result.bests.is_empty()
+
+  Outing {}
+}
 
 pub fn Outing.eye(self) -> Eye {
   // The view is from where she is, at this moment and at her real speed.
@@ -206,6 +217,16 @@ pub fn Outing.tick(edit self, input: Input) {
     @sights_begun == old @sights_begun
   }
 
+  // A best changes exactly when she arrives in less time than ever, to the time that she took.
+  claim every errand: Errand {
+    if old @is_on_errand() and @sight_earned() == errand and @run is some(run) {
+      taken = @walker.watch - run.start.watch
+      @bests.get(errand) == min(taken, (old @bests).get(errand) else taken)
+    } else {
+      @bests.get(errand) == (old @bests).get(errand)
+    }
+  }
+
   turn = if @is_looking_back { glance_step } else { -glance_step }
   @glance = (@glance + turn).clamp(0, half_turn)
 
@@ -228,6 +249,7 @@ fn Outing.take_step(edit self, input: Input) {
   claim is_one_step(old @walker, @walker)
   claim if old @run is some(run) { @run == run.observed(@walker) } else { @run is none }
   claim @is_demonstration == old @is_demonstration and identical(@sights_begun, old @sights_begun)
+  claim identical(@bests, old @bests)
 
   spec before = self
   @walker.step(@controls(input))
@@ -247,7 +269,13 @@ fn Outing.end_errand(edit self) {
   @pace = 0
   errand = @sight_earned() else return
   @sights_begun.push(Beginning { errand, town_time: @walker.town_time })
+  if @run is some(run) { @note_time(errand, run.watch_taken()) }
   @walk_to(errand.viewpoint(), ending: :face(errand.sight()))
+}
+
+fn Outing.note_time(edit self, errand: Errand, taken: Int) {
+  edit best = @bests.get_or_insert(errand, taken)
+  best = min(best, taken)
 }
 
 fn Outing.controls(self, input: Input) -> Controls {

@@ -169,6 +169,7 @@ type Deed =
   | pick(x: i8, y: u8)
   | turn_head
   | give_up
+  | come_back
 
 type Deeds = List<Deed> where it.size <= 8
 
@@ -180,6 +181,8 @@ data Referee {
   is_watching: Bool = false,
   outcome: Outcome? = none,
   arrivals: List<Int> = [],
+  stopwatch: Int = 0,
+  times: List<Int> = [],
 }
 
 fn Referee.interrupt(edit self) {
@@ -191,6 +194,7 @@ fn Referee.tick(edit self, edit outing: Outing, input: Input) {
   before = outing.walker.town_time
   outing.tick(input)
   if @outcome != :under_way { return }
+  @stopwatch += 4_000
   @watch_left -= 4_000
   @town_left -= outing.walker.town_time - before
   if @watch_left < 0 {
@@ -200,7 +204,10 @@ fn Referee.tick(edit self, edit outing: Outing, input: Input) {
   } else if (outing.walker.spot() - @stops_left[0]).length() <= 6.5 {
     _ = @stops_left.remove(0)
     if @stops_left.is_empty() { @outcome = :arrived }
-    if @stops_left.is_empty() and not @is_watching { @arrivals.push(outing.walker.town_time) }
+    if @stops_left.is_empty() and not @is_watching {
+      @arrivals.push(outing.walker.town_time)
+      @times.push(@stopwatch)
+    }
   }
 }
 
@@ -215,6 +222,7 @@ fn Referee.follow(edit self, edit outing: Outing, errand: Errand, deed: Deed) {
         is_watching: is_demonstration,
         outcome: :under_way,
         arrivals: @arrivals,
+        times: @times,
       }
     }
     :hold(input, ticks) => for _ in 0..ticks { @tick(edit outing, input) }
@@ -240,6 +248,19 @@ fn Referee.follow(edit self, edit outing: Outing, errand: Errand, deed: Deed) {
       outing.drop_errand()
       @outcome = none
     }
+    :come_back => {
+      outing.walk_to(errand.doorstep(), ending: :face(errand.start()))
+      @interrupt()
+      while outing.destination() is not none { @tick(edit outing, Input {}) }
+    }
+  }
+}
+
+fn Referee.check(self, outing: Outing, errand: Errand) {
+  expect outing.run?.outcome == @outcome
+  expect outing.sights_begun == @arrivals.map(town_time => Beginning { errand, town_time })
+  for other in Errand.all {
+    expect outing.bests.get(other) == if other == errand { @times.min() } else { none }
   }
 }
 
@@ -252,7 +273,26 @@ test "whatever she does on an errand, it ends as a referee says" (
   var outing = at_doorstep(errand), referee = Referee {}
   for deed in [Deed.ask(is_demonstration)][..] + deeds + [Deed.hurry(12)] {
     referee.follow(edit outing, errand, deed)
-    expect outing.run?.outcome == referee.outcome
-    expect outing.sights_begun == referee.arrivals.map(town_time => Beginning { errand, town_time })
+    referee.check(outing, errand)
+  }
+}
+
+// She comes back, takes the errand, stands for some ticks and then does her best.
+type Try { is_demonstration: Bool, standing: u8 }
+type Tries = List<Try> where it.size <= 4
+
+test "however often she runs an errand, her best is as a referee says" (
+  errand: Errand,
+  tries: Tries,
+) {
+  set_time_limit(120s)
+  var outing = Outing(), referee = Referee {}
+  for one in tries {
+    going = if one.is_demonstration { Deed.wait(13) } else { :hurry(12) }
+    standing = Deed.hold(Input {}, one.standing)
+    for deed in [Deed.come_back, :ask(one.is_demonstration), standing, going, going] {
+      referee.follow(edit outing, errand, deed)
+      referee.check(outing, errand)
+    }
   }
 }

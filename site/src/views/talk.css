@@ -9,5 +9,6 @@ dd { margin: 0; font-size: 0.9rem }
 dd b { display: block; font-size: 1.7rem; line-height: 1.2 }
 .watch b { color: var(--watch) }
 .town b { color: var(--town) }
+#best { color: var(--watch); font-weight: 600 }
 
 footer { display: flex; flex-wrap: wrap; justify-content: end; gap: 0.5rem; margin-top: 1rem }

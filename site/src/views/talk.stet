@@ -28,6 +28,7 @@ pub view Talk(errand: Errand, offer: Offer?) {
 view Terms(offer: Offer) {
   live story = story_of(offer.errand)
   live rehearsal = offer.rehearsal()
+  live best = stroll.journey.outing.bests.get(offer.errand)
 
   <p class="plea">"“{@story.plea}”"</p>
   <dl>
@@ -40,6 +41,9 @@ view Terms(offer: Offer) {
       <dd><b>"{offer.errand.town_deadline} s"</b>" until {@story.in_town}"</dd>
     </div>
   </dl>
+  if @best is some(best) {
+    <p id="best">"Your best is {in_seconds(best)} on your watch."</p>
+  }
   <p id="checked" class="muted">
     "It can be done. A route from where you stand takes {in_seconds(@rehearsal.watch_taken())} on your watch, and {in_seconds(@rehearsal.town_taken())} in town."
   </p>
