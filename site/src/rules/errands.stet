@@ -82,22 +82,24 @@ pub type Outcome = under_way | arrived | late_by_watch | late_in_town
 // One try at an errand. `latest` is the visitor as she is now, or as she was when it ended.
 pub type Run {
   pub readonly errand: Errand,
+  // This is the errand's own, unless she has set out to beat her best.
+  pub readonly watch_deadline: Int,
   pub readonly start: Walker,
   pub readonly latest: Walker,
   pub readonly stops_made: Size = 0,
   pub readonly outcome: Outcome = :under_way,
 }
+  claim 0 < @watch_deadline <= @errand.watch_deadline
   claim (@outcome == :arrived) == (@stops_made == @errand.stops().size)
   claim @stops_made <= @errand.stops().size
   // A run is lost exactly when a deadline has passed, even by a microsecond.
   claim (@outcome == :under_way or @outcome == :arrived)
-    == (@latest.watch - @start.watch <= @errand.watch_deadline * million
+    == (@latest.watch - @start.watch <= @watch_deadline * million
       and @latest.town_time - @start.town_time <= @errand.town_deadline * million)
   claim if @outcome == :arrived { is_at(@latest, @errand.stops()[@stops_made - 1]) }
   // She's told that her watch ran out exactly when it did. If the town's time ran out in the same
   // step, that wasn't sooner, since her watch's deadline falls on the very start of a step.
-  claim (@outcome == :late_by_watch)
-    == (@latest.watch - @start.watch > @errand.watch_deadline * million)
+  claim (@outcome == :late_by_watch) == (@latest.watch - @start.watch > @watch_deadline * million)
   // She can only arrive after less time on her watch than on the town's. By the town's clocks
   // she'd even have missed her watch's deadline.
   claim if @outcome == :arrived {
@@ -107,13 +109,14 @@ pub type Run {
   }
   claim is_behind_light(@errand, @stops_made, @latest.eye, @latest.town_time - @start.town_time)
 
-pub fn Run.new(errand: Errand, visitor: Walker) -> Run {
-  proved require is_at(visitor, errand.start())
+pub fn Run.new(errand: Errand, watch_deadline: Int, visitor: Walker) -> Run {
+  proved require is_at(visitor, errand.start()), 0 < watch_deadline <= errand.watch_deadline
 
   claim result.errand == errand and result.start == visitor and result.latest == visitor
   claim result.outcome == :under_way and result.stops_made == 0
+  claim result.watch_deadline == watch_deadline
 
-  Run { errand, start: visitor, latest: visitor }
+  Run { errand, watch_deadline, start: visitor, latest: visitor }
 }
 
 pub fn Run.watch_taken(self) -> Int { @latest.watch - @start.watch }
@@ -128,13 +131,13 @@ pub fn Run.observe(edit self, visitor: Walker) {
   // No step can be left out, so no stop is missed and no deadline is noticed late.
   proved require if @outcome == :under_way { is_one_step(@latest, visitor) }
 
-  claim @errand == old @errand and @start == old @start
+  claim @errand == old @errand and @watch_deadline == old @watch_deadline and @start == old @start
   claim if old @outcome == :under_way { @latest == visitor } else { identical(self, old self) }
 
   // The next stop counts exactly when she's at it, and within both deadlines.
   claim if old @outcome == :under_way {
     is_made = is_at(visitor, @errand.stops()[old @stops_made])
-      and visitor.watch - @start.watch <= @errand.watch_deadline * million
+      and visitor.watch - @start.watch <= @watch_deadline * million
       and visitor.town_time - @start.town_time <= @errand.town_deadline * million
     @stops_made == old @stops_made + if is_made { 1 } else { 0 }
   }
@@ -142,7 +145,7 @@ pub fn Run.observe(edit self, visitor: Walker) {
   stop = @next_stop() else return
   proof stays_behind_light(self, visitor)
   @latest = visitor
-  if visitor.watch - @start.watch > @errand.watch_deadline * million {
+  if visitor.watch - @start.watch > @watch_deadline * million {
     @outcome = :late_by_watch
   } else if visitor.town_time - @start.town_time > @errand.town_deadline * million {
     @outcome = :late_in_town

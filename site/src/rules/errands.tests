@@ -19,22 +19,23 @@ fn go_on(edit run: Run, edit visitor: Walker, ticks: Int, controls: Controls) {
 }
 
 test "a run is still on at the very second of its deadline, and lost a tick later" {
-  var visitor = beside_giver(:ice), run = Run(:ice, visitor)
-  go_on(edit run, edit visitor, 11 * 250, Controls {})
-  expect run.outcome == :under_way and run.watch_taken() == 11_000_000
+  seconds = each(11, 7)
+  var visitor = beside_giver(:ice), run = Run(:ice, seconds, visitor)
+  go_on(edit run, edit visitor, seconds * 250, Controls {})
+  expect run.outcome == :under_way and run.watch_taken() == seconds * 1_000_000
   go_on(edit run, edit visitor, 1, Controls {})
   expect run.outcome == :late_by_watch and run.next_stop() is none
 }
 
 test "a sprint is in time, and a brisk walk isn't" {
   (pace, outcome) = each((top_pace, Outcome.arrived), (10_000, Outcome.late_by_watch))
-  var visitor = beside_giver(:moonflower), run = Run(:moonflower, visitor)
+  var visitor = beside_giver(:moonflower), run = Run(:moonflower, 11, visitor)
   make_for(edit run, edit visitor, Vector(0.0, 160.0), pace)
   expect run.outcome == outcome
 }
 
 test "a fast detour spares her watch, but is late by the town's clocks" {
-  var visitor = beside_giver(:moonflower), run = Run(:moonflower, visitor)
+  var visitor = beside_giver(:moonflower), run = Run(:moonflower, 11, visitor)
   make_for(edit run, edit visitor, Vector(44.0, 104.0), top_pace)
   make_for(edit run, edit visitor, Vector(44.0, 168.0), top_pace)
   make_for(edit run, edit visitor, Vector(0.0, 160.0), top_pace)
@@ -42,7 +43,7 @@ test "a fast detour spares her watch, but is late by the town's clocks" {
 }
 
 test "her twin's errand isn't done by staying at home" {
-  var visitor = beside_giver(:twin), run = Run(:twin, visitor)
+  var visitor = beside_giver(:twin), run = Run(:twin, 22, visitor)
   visitor.step(Controls {})
   run.observe(visitor)
   expect run.outcome == :under_way and run.stops_made == 0

@@ -54,6 +54,25 @@ test "an errand isn't offered to someone who's tearing past in the wrong directi
   expect Offer.find(:moonflower, visitor) is none
 }
 
+test "the deadline that beats her best is offered just when the checked route meets it" {
+  var visitor = Walker()
+  _ = lead(edit visitor, Errand.moonflower.doorstep())
+  offer = Offer.find(:moonflower, visitor) else panic("it wasn't offered")
+  expect 6 * million < offer.rehearsal().watch_taken() < 7 * million
+  for (best, seconds) in [(11_000_000, 10), (9_004_000, 9), (9_000_000, 8), (7_004_000, 7)] {
+    expect offer.to_beat(best)?.watch_deadline == seconds
+  }
+
+  for best in [7_000_000, 6_600_000, 4_000] { expect offer.to_beat(best) is none }
+}
+
+test "a running start gets her a deadline that no route meets from rest" {
+  var visitor = Walker()
+  while not is_at(visitor, Errand.moonflower.start()) { visitor.step(Controls { pace: top_pace }) }
+  offer = Offer.find(:moonflower, visitor) else panic("it wasn't offered")
+  expect offer.to_beat(6_600_000)?.watch_deadline == 6
+}
+
 test "no errand can be done without her watch falling behind" {
   for errand in Errand.all {
     goal = errand.stops()[0]

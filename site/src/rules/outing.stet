@@ -111,14 +111,14 @@ pub fn Outing.accept(edit self, offer: Offer, is_demonstration: Bool) {
   claim if offer.start != old @walker {
     identical(self, old self)
   } else {
-    @run == Run(offer.errand, offer.start)
+    @run == Run(offer.errand, offer.watch_deadline, offer.start)
       and @walker == offer.start
       and @is_demonstration == is_demonstration
   }
 
   if offer.start != @walker { return }
   @pilot = if is_demonstration { :route(offer.route, 0) } else { :herself }
-  @run = Run(offer.errand, @walker)
+  @run = Run(offer.errand, offer.watch_deadline, @walker)
   @is_demonstration = is_demonstration
   @is_looking_back = false
 }
@@ -139,7 +139,7 @@ pub fn Outing.sight_earned(self) -> Errand? {
     @run is some(run)
       and run.errand == errand
       and is_at(run.latest, errand.stops()[errand.stops().size - 1])
-      and run.latest.watch - run.start.watch <= errand.watch_deadline * million
+      and run.latest.watch - run.start.watch <= run.watch_deadline * million
       and run.latest.town_time - run.start.town_time <= errand.town_deadline * million
       and run.latest.watch - run.start.watch < run.latest.town_time - run.start.town_time
   }

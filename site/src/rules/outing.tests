@@ -162,6 +162,7 @@ test "once a wall has stopped her, turning doesn't send her off again" {
 // One thing that she might do. `hurry` steers for the next stop with her own hands.
 type Deed =
   | ask(is_demonstration: Bool)
+  | beat
   | hold(Input, ticks: u8)
   | hurry(seconds: u8)
   | wait(seconds: u8)
@@ -183,6 +184,18 @@ data Referee {
   arrivals: List<Int> = [],
   stopwatch: Int = 0,
   times: List<Int> = [],
+}
+
+fn Referee.begin(edit self, errand: Errand, seconds: Int, is_watching: Bool) {
+  self = Referee {
+    stops_left: errand.stops(),
+    watch_left: seconds * 1_000_000,
+    town_left: errand.town_deadline * 1_000_000,
+    is_watching,
+    outcome: :under_way,
+    arrivals: @arrivals,
+    times: @times,
+  }
 }
 
 fn Referee.interrupt(edit self) {
@@ -215,15 +228,17 @@ fn Referee.follow(edit self, edit outing: Outing, errand: Errand, deed: Deed) {
   match deed {
     :ask(is_demonstration) => if Offer.find(errand, outing.walker) is some(offer) {
       outing.accept(offer, is_demonstration)
-      self = Referee {
-        stops_left: errand.stops(),
-        watch_left: errand.watch_deadline * 1_000_000,
-        town_left: errand.town_deadline * 1_000_000,
-        is_watching: is_demonstration,
-        outcome: :under_way,
-        arrivals: @arrivals,
-        times: @times,
-      }
+      @begin(errand, errand.watch_deadline, is_demonstration)
+    }
+    :beat => {
+      offer = Offer.find(errand, outing.walker) else return
+      best = @times.min() else return
+      var seconds = 0
+      while (seconds + 1) * 1_000_000 < best { seconds += 1 }
+      harder = offer.to_beat(best)
+      expect (harder is not none) == (offer.route.size <= seconds * 250)
+      outing.accept(harder else return, false)
+      @begin(errand, seconds, false)
     }
     :hold(input, ticks) => for _ in 0..ticks { @tick(edit outing, input) }
     :hurry(seconds) => if @stops_left.first() is some(stop) {
@@ -277,8 +292,10 @@ test "whatever she does on an errand, it ends as a referee says" (
   }
 }
 
-// She comes back, takes the errand, stands for some ticks and then does her best.
-type Try { is_demonstration: Bool, standing: u8 }
+type Button = take_it | show_me | beat_it
+
+// She comes back, presses a button, stands for twice some ticks and then does her best.
+type Try { button: Button, standing: u8 }
 type Tries = List<Try> where it.size <= 4
 
 test "however often she runs an errand, her best is as a referee says" (
@@ -288,9 +305,10 @@ test "however often she runs an errand, her best is as a referee says" (
   set_time_limit(120s)
   var outing = Outing(), referee = Referee {}
   for one in tries {
-    going = if one.is_demonstration { Deed.wait(13) } else { :hurry(12) }
+    pressing = if one.button == :beat_it { Deed.beat } else { :ask(one.button == :show_me) }
+    going = if one.button == :show_me { Deed.wait(13) } else { :hurry(12) }
     standing = Deed.hold(Input {}, one.standing)
-    for deed in [Deed.come_back, :ask(one.is_demonstration), standing, going, going] {
+    for deed in [Deed.come_back, pressing, standing, standing, going, going] {
       referee.follow(edit outing, errand, deed)
       referee.check(outing, errand)
     }

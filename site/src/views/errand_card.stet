@@ -22,7 +22,7 @@ view Progress(run: Run) {
       class="watch"
       label="Your watch"
       taken={run.watch_taken()}
-      seconds={run.errand.watch_deadline}
+      seconds={run.watch_deadline}
     />
     <Deadline
       class="town"

@@ -194,7 +194,7 @@ test "with no route in time she gets no offer, until she stops and asks again" {
 test "on her twin's errand, the card names each stop in its turn" {
   start = offers.beside_giver(:twin)
   offer = Offer.find(:twin, start) else panic("it wasn't offered")
-  var run = Run(:twin, start), news = Set<Text>()
+  var run = Run(:twin, 22, start), news = Set<Text>()
   for controls in offer.route {
     run = run.after(controls) else break
     news.add(news_of(run, false))
@@ -211,7 +211,7 @@ test "on her twin's errand, the card names each stop in its turn" {
 fn run_after_standing(errand: Errand, ticks: Int) -> Run {
   start = at_doorstep(errand).walker
   offer = Offer.find(errand, start) else panic("it wasn't offered")
-  var run = Run(errand, start)
+  var run = Run(errand, errand.watch_deadline, start)
   for controls in List.filled(ticks, Controls {}) + offer.route {
     run = run.after(controls) else break
   }
@@ -229,7 +229,7 @@ test "if a wait makes her late in town on the checked route, she's told not to l
 
 // She stands for some ticks, sprints toward the south-west corner for some, and then does her best.
 fn run_with_mistakes(errand: Errand, start: Walker, standing: Int, straying: Int) -> Run {
-  var run = Run(errand, start)
+  var run = Run(errand, errand.watch_deadline, start)
   for _ in 0..standing { run = run.after(Controls {}) else break }
   astray = Guide(Vector(-44.0, 0.0), top_pace, :pass)
   for _ in 0..straying { run = run.after(astray.controls(run.latest)) else break }

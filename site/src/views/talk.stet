@@ -2,7 +2,7 @@
 import widgets/dialog
 import ../rules/dial { in_seconds }
 import ../rules/errands { Errand }
-import ../rules/offers { Offer }
+import ../rules/offers { Offer, seconds_to_beat }
 import ../stroll
 import ./stories { story_of }
 
@@ -29,12 +29,13 @@ view Terms(offer: Offer) {
   live story = story_of(offer.errand)
   live rehearsal = offer.rehearsal()
   live best = stroll.journey.outing.bests.get(offer.errand)
+  live harder = if @best is some(best) { offer.to_beat(best) } else { none }
 
   <p class="plea">"“{@story.plea}”"</p>
   <dl>
     <div class="watch">
       <dt class="caption">"On your watch"</dt>
-      <dd><b>"{offer.errand.watch_deadline} s"</b>" until {@story.on_watch}"</dd>
+      <dd><b>"{offer.watch_deadline} s"</b>" until {@story.on_watch}"</dd>
     </div>
     <div class="town">
       <dt class="caption">"In town"</dt>
@@ -43,6 +44,11 @@ view Terms(offer: Offer) {
   </dl>
   if @best is some(best) {
     <p id="best">"Your best is {in_seconds(best)} on your watch."</p>
+    if @harder is none {
+      <p id="unbeatable" class="muted">
+        "No route was found that takes {seconds_to_beat(best)} s or less from here."
+      </p>
+    }
   }
   <p id="checked" class="muted">
     "It can be done. A route from where you stand takes {in_seconds(@rehearsal.watch_taken())} on your watch, and {in_seconds(@rehearsal.town_taken())} in town."
@@ -51,6 +57,9 @@ view Terms(offer: Offer) {
   <footer>
     <button class="ghost" on.click={stroll.close()}>"Not now"</button>
     <button on.click={stroll.accept(offer, true)}>"Show me the route"</button>
+    if @harder is some(harder) {
+      <button on.click={stroll.accept(harder, false)}>"Beat it: {harder.watch_deadline} s"</button>
+    }
     <button class="primary" autofocus on.click={stroll.accept(offer, false)}>
       "Take the errand"
     </button>

@@ -1,17 +1,21 @@
-import test_tabs { BrowserTab, css }
+import test_tabs { BrowserTab, css, wait }
 import ../helpers {
-  ask_to_erase, come_back, first_run, open_town, pick_on_map, run_at, talk_to_florist, text_of,
-  wait_for_the_end, walk_by_map,
+  ask_to_erase, come_back, first_run, is_flower_ahead, open_town, pick_on_map, run_at,
+  talk_to_florist, text_of, wait_for_the_end, walk_by_map,
 }
 
 with test_tabs
 
 const usual_buttons = "Not now | Show me the route | Take the errand"
 
-// The offer's best, if it gives one, and its buttons.
-fn choices(tab: BrowserTab) -> Text { text_of(tab, "#best, dialog button") }
+// What the offer says of her best, and its buttons.
+fn choices(tab: BrowserTab) -> Text { text_of(tab, "#best, #unbeatable, dialog button") }
 
-test "the offer gives her best once she has arrived" {
+fn choices_with(best: Str, button: Str) -> Text {
+  "Your best is {best} on your watch. | Not now | Show me the route | {button} | Take the errand"
+}
+
+test "once she has arrived, the offer gives her best and a button to beat it" {
   set_time_limit(240s)
   tab = open_town()
   talk_to_florist(tab)
@@ -19,7 +23,62 @@ test "the offer gives her best once she has arrived" {
   run_at(tab, "Take the errand", "19500")
   expect text_of(tab, "#errand b") == "9.2 s of 11 | 27.3 s of 32"
   come_back(tab)
-  expect text_of(tab, "#best") == "Your best is 9.2 s on your watch."
+  expect choices(tab) == choices_with("9.2 s", "Beat it: 9 s")
+  expect text_of(tab, "dialog dd b") == "11 s | 32 s" and tab.is_focused("Take the errand")
+}
+
+// The flower is grown until the light of a new beginning reaches her, and then it's a bud.
+fn sees_flower_begin(tab: BrowserTab) -> Bool {
+  var was_gone = false
+  for _ in 0..16 {
+    wait(1s)
+    if not is_flower_ahead(tab) { was_gone = true }
+  }
+
+  expect is_flower_ahead(tab)
+  was_gone
+}
+
+test "she can beat her best a second at a time, for as long as there's a checked route" {
+  set_time_limit(480s)
+  tab = first_run()
+  come_back(tab)
+  run_at(tab, "Beat it: 9 s", "21000")
+  expect text_of(tab, "#errand b") == "8.4 s of 9 | 27.1 s of 32"
+  expect sees_flower_begin(tab)
+  tab.press("l")
+  expect tab.is_visible("Sights 1/4")
+  tab.click("Close the logbook")
+  come_back(tab)
+  run_at(tab, "Beat it: 8 s", "23000")
+  expect text_of(tab, "#errand b") == "7.5 s of 8 | 26.9 s of 32"
+  come_back(tab)
+  run_at(tab, "Beat it: 7 s", "26500")
+  expect text_of(tab, "#errand .watch b") == "6.5 s of 7"
+  come_back(tab)
+  expect choices(tab)
+    == "Your best is 6.5 s on your watch. | No route was found that takes 6 s or less from here. | {usual_buttons}"
+}
+
+test "a run that misses the deadline on the button is lost, and leaves her best alone" {
+  set_time_limit(240s)
+  tab = first_run()
+  come_back(tab)
+  run_at(tab, "Beat it: 9 s", "19500")
+  expect text_of(tab, "#errand .late_by_watch, #errand .watch b")
+    == "Too late: the bud opens in your hand. More speed would have spared your watch. | over 9 s"
+  pick_on_map(tab, 0.0, 159.0)
+  wait(2s)
+  expect not sees_flower_begin(tab)
+  come_back(tab)
+  expect choices(tab) == choices_with("9.2 s", "Beat it: 9 s")
+}
+
+test "a best of exactly nine seconds has to be beaten in eight" {
+  set_time_limit(240s)
+  tab = first_run(pace: "19950")
+  come_back(tab)
+  expect choices(tab) == choices_with("9.0 s", "Beat it: 8 s")
 }
 
 test "a slower run and a demonstration keep the usual deadlines, and leave her best alone" {
@@ -33,7 +92,7 @@ test "a slower run and a demonstration keep the usual deadlines, and leave her b
   wait_for_the_end(tab)
   expect text_of(tab, "#errand .watch b") == "6.5 s of 11"
   come_back(tab)
-  expect text_of(tab, "#best") == "Your best is 9.2 s on your watch."
+  expect choices(tab) == choices_with("9.2 s", "Beat it: 9 s")
 }
 
 fn talk_to_carver(tab: BrowserTab) {
