@@ -103,7 +103,7 @@ test "whatever she does in and out of pauses, she walks and replays as a plain f
     expect shown.walker == was.walker and shown.pose == was.eye().pose
     expect shown.pace == was.pace and shown.is_looking_back == was.is_looking_back
     expect shown.run == was.run and shown.is_demonstration == was.is_demonstration
-    expect shown.destination == was.destination()
+    expect shown.destination == was.destination() and shown.is_new_best == was.is_new_best()
   }
 }
 

@@ -39,6 +39,8 @@ pub type Outing {
   pub readonly sights_begun: List<Beginning> = [],
   // The least time on her watch of her own arrivals, for each errand that has had one.
   pub readonly bests: Map<Errand, Int> = Map(),
+  // Her best on the run's errand, as it was when she set off.
+  earlier_best: Int? = none,
   glance: Int = 0,
   pilot: Pilot = :herself,
 }
@@ -63,6 +65,10 @@ pub type Outing {
   claim every pub method {
     every errand, best in old @bests { @bests.get(errand) is some(now) and now <= best }
   }
+  claim if @run is some(run) and run.outcome == :under_way {
+    @earlier_best == @bests.get(run.errand)
+  }
+  claim every pub method except [accept] { @earlier_best == old @earlier_best }
 
 pub fn Outing.new() -> Outing {
   claim result.bests.is_empty()
@@ -120,6 +126,7 @@ pub fn Outing.accept(edit self, offer: Offer, is_demonstration: Bool) {
   @pilot = if is_demonstration { :route(offer.route, 0) } else { :herself }
   @run = Run(offer.errand, offer.watch_deadline, @walker)
   @is_demonstration = is_demonstration
+  @earlier_best = @bests.get(offer.errand)
   @is_looking_back = false
 }
 
@@ -146,6 +153,12 @@ pub fn Outing.sight_earned(self) -> Errand? {
 
   run = try @run
   if run.outcome == :arrived and not @is_demonstration { run.errand } else { none }
+}
+
+// Whether the run which has just ended has bettered an earlier best.
+pub fn Outing.is_new_best(self) -> Bool {
+  run = @run else return false
+  @sight_earned() is not none and @earlier_best is some(best) and run.watch_taken() < best
 }
 
 // The town time at which an errand's sight began, as she sees it now. `is_old` says that it was
@@ -227,6 +240,11 @@ pub fn Outing.tick(edit self, input: Input) {
     }
   }
 
+  // It's called a new best exactly when it has replaced one, so never for a first arrival or a tie.
+  claim if old @is_on_errand() {
+    @is_new_best() == any errand, best in old @bests { @bests.get(errand) != best }
+  }
+
   turn = if @is_looking_back { glance_step } else { -glance_step }
   @glance = (@glance + turn).clamp(0, half_turn)
 
@@ -249,7 +267,7 @@ fn Outing.take_step(edit self, input: Input) {
   claim is_one_step(old @walker, @walker)
   claim if old @run is some(run) { @run == run.observed(@walker) } else { @run is none }
   claim @is_demonstration == old @is_demonstration and identical(@sights_begun, old @sights_begun)
-  claim identical(@bests, old @bests)
+  claim identical(@bests, old @bests) and @earlier_best == old @earlier_best
 
   spec before = self
   @walker.step(@controls(input))

@@ -274,6 +274,11 @@ fn Referee.follow(edit self, edit outing: Outing, errand: Errand, deed: Deed) {
 fn Referee.check(self, outing: Outing, errand: Errand) {
   expect outing.run?.outcome == @outcome
   expect outing.sights_begun == @arrivals.map(town_time => Beginning { errand, town_time })
+  is_new_best = @outcome == :arrived
+    and not @is_watching
+    and @times.size > 1
+    and @times[..@times.size - 1].all(earlier => @stopwatch < earlier)
+  expect outing.is_new_best() == is_new_best
   for other in Errand.all {
     expect outing.bests.get(other) == if other == errand { @times.min() } else { none }
   }
@@ -290,6 +295,26 @@ test "whatever she does on an errand, it ends as a referee says" (
     referee.follow(edit outing, errand, deed)
     referee.check(outing, errand)
   }
+}
+
+test "a first arrival or a tie isn't a new best, and a tick less is" {
+  var outing = Outing(), times = List<Int>(), news = List<Bool>()
+  for standing in [2, 2, 3, 1, 1] {
+    // The way north from here is the same to the tick each time, once she has faced up the street.
+    outing.walk_to(Vector(0.0, 36.0))
+    pass(edit outing, 20)
+    outing.walk_to(Vector(0.0, 54.0))
+    pass(edit outing, 5)
+    outing.accept(offer_to(outing, :moonflower), false)
+    outing.set_pace(0)
+    for _ in 0..standing { outing.tick(Input {}) }
+    while outing.is_on_errand() { outing.tick(Input { throttle: :faster }) }
+    times.push(outing.run?.watch_taken() else panic("the run was dropped"))
+    news.push(outing.is_new_best())
+  }
+
+  expect times.map(time => time - times[0]) == [0, 0, 4_000, -4_000, -4_000]
+  expect news == [false, false, false, true, false]
 }
 
 type Button = take_it | show_me | beat_it

@@ -15,6 +15,7 @@ pub type Snapshot {
   pub readonly destination: Vector?,
   pub readonly run: Run?,
   pub readonly is_demonstration: Bool,
+  pub readonly is_new_best: Bool,
   // These can't be worked out later, since another tab may have changed the logbook by then.
   pub readonly sights: Map<Errand, F64>,
 }
@@ -25,6 +26,7 @@ pub type Snapshot {
 pub fn Snapshot.of(walk: Outing, book: Logbook, new_sights: Set<Errand>) -> Snapshot {
   claim result.walker == walk.walker and result.pose == walk.eye().pose
   claim result.run == walk.run and result.is_demonstration == walk.is_demonstration
+  claim result.is_new_best == walk.is_new_best()
   claim identical(result.sights, walk.sights_in_town(book, new_sights))
 
   Snapshot {
@@ -35,6 +37,7 @@ pub fn Snapshot.of(walk: Outing, book: Logbook, new_sights: Set<Errand>) -> Snap
     destination: walk.destination(),
     run: walk.run,
     is_demonstration: walk.is_demonstration,
+    is_new_best: walk.is_new_best(),
     sights: walk.sights_in_town(book, new_sights),
   }
 }

@@ -1,5 +1,6 @@
 h2 { margin: 0; font-size: 1.1rem }
 .arrived { color: #7dffc8 }
+.arrived strong { color: var(--watch); white-space: nowrap }
 .late_by_watch, .late_in_town { color: #ffa6a6 }
 
 .watch, .town {

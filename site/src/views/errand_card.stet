@@ -17,7 +17,10 @@ pub view ErrandCard() {
 view Progress(run: Run) {
   <section id="errand" class="panel glass" aria-label="Errand">
     <h2>{story_of(run.errand).title}</h2>
-    <p role="status" class={run.outcome.name}>{news_of(run, stroll.shown.is_demonstration)}</p>
+    <p role="status" class={run.outcome.name}>
+      {news_of(run, stroll.shown.is_demonstration)}
+      if stroll.shown.is_new_best { " "<strong>"A new best."</strong> }
+    </p>
     <Deadline
       class="watch"
       label="Your watch"
@@ -39,15 +42,9 @@ view Progress(run: Run) {
         <button class="small ghost" disabled={stroll.is_paused} on.click={stroll.drop_errand()}>
           "Close"
         </button>
-        if run.outcome != :arrived or stroll.shown.is_demonstration {
-          <button
-            class="small"
-            disabled={stroll.is_paused}
-            on.click={stroll.visit_giver(run.errand)}
-          >
-            "Back to the start"
-          </button>
-        }
+        <button class="small" disabled={stroll.is_paused} on.click={stroll.visit_giver(run.errand)}>
+          "Back to the start"
+        </button>
       }
     </footer>
   </section>

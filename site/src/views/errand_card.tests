@@ -1,6 +1,7 @@
 import test_tabs { css, role, wait }
 import ../helpers {
-  hold, open_town, pick_on_map, save_logbook, spot_on_map, talk_to_florist, text_of,
+  come_back, first_run, hold, open_town, pick_on_map, run_at, save_logbook, spot_on_map,
+  talk_to_florist, text_of,
 }
 import ../rules/errands { Errand }
 import ../rules/guide { Guide }
@@ -79,6 +80,20 @@ test "a sight is entered once, as she arrives, and she's then free to walk on" {
   expect text_of(tab, "#speed") == "0.0%" and tab.count(css("#errand .arrived")) == 1
   tab.press("l")
   expect tab.texts(role(:tab))[2] == "Sights 0/4"
+}
+
+test "she can go back to the start after an arrival, and set a new best by the usual button" {
+  set_time_limit(240s)
+  tab = first_run()
+  tab.click("Back to the start")
+  wait(16s)
+  expect tab.count(css("#errand")) == 0
+  tab.click("Talk to the florist")
+  tab.click("Not now")
+  come_back(tab)
+  run_at(tab, "Take the errand", "21000")
+  expect text_of(tab, "{status}, #errand .watch b")
+    == "It's planted just in time. Watch it grow! A new best. | 8.4 s of 11"
 }
 
 test "dawdling loses the errand, and she can ask for it again" {

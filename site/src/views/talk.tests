@@ -11,6 +11,8 @@ const usual_buttons = "Not now | Show me the route | Take the errand"
 // What the offer says of her best, and its buttons.
 fn choices(tab: BrowserTab) -> Text { text_of(tab, "#best, #unbeatable, dialog button") }
 
+fn is_new_best(tab: BrowserTab) -> Bool { tab.is_visible("A new best.") }
+
 fn choices_with(best: Str, button: Str) -> Text {
   "Your best is {best} on your watch. | Not now | Show me the route | {button} | Take the errand"
 }
@@ -22,6 +24,7 @@ test "once she has arrived, the offer gives her best and a button to beat it" {
   expect choices(tab) == usual_buttons
   run_at(tab, "Take the errand", "19500")
   expect text_of(tab, "#errand b") == "9.2 s of 11 | 27.3 s of 32"
+  expect text_of(tab, "#errand button") == "Close | Back to the start" and not is_new_best(tab)
   come_back(tab)
   expect choices(tab) == choices_with("9.2 s", "Beat it: 9 s")
   expect text_of(tab, "dialog dd b") == "11 s | 32 s" and tab.is_focused("Take the errand")
@@ -44,14 +47,14 @@ test "she can beat her best a second at a time, for as long as there's a checked
   tab = first_run()
   come_back(tab)
   run_at(tab, "Beat it: 9 s", "21000")
-  expect text_of(tab, "#errand b") == "8.4 s of 9 | 27.1 s of 32"
+  expect text_of(tab, "#errand b") == "8.4 s of 9 | 27.1 s of 32" and is_new_best(tab)
   expect sees_flower_begin(tab)
   tab.press("l")
   expect tab.is_visible("Sights 1/4")
   tab.click("Close the logbook")
   come_back(tab)
   run_at(tab, "Beat it: 8 s", "23000")
-  expect text_of(tab, "#errand b") == "7.5 s of 8 | 26.9 s of 32"
+  expect text_of(tab, "#errand b") == "7.5 s of 8 | 26.9 s of 32" and is_new_best(tab)
   come_back(tab)
   run_at(tab, "Beat it: 7 s", "26500")
   expect text_of(tab, "#errand .watch b") == "6.5 s of 7"
@@ -86,11 +89,11 @@ test "a slower run and a demonstration keep the usual deadlines, and leave her b
   tab = first_run()
   come_back(tab)
   run_at(tab, "Take the errand", "18400")
-  expect text_of(tab, "#errand .watch b") == "10.0 s of 11"
+  expect text_of(tab, "#errand .watch b") == "10.0 s of 11" and not is_new_best(tab)
   come_back(tab)
   tab.click("Show me the route")
   wait_for_the_end(tab)
-  expect text_of(tab, "#errand .watch b") == "6.5 s of 11"
+  expect text_of(tab, "#errand .watch b") == "6.5 s of 11" and not is_new_best(tab)
   come_back(tab)
   expect choices(tab) == choices_with("9.2 s", "Beat it: 9 s")
 }

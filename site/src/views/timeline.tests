@@ -273,6 +273,23 @@ test "a replay has the errand's card, the pin and the sight as they were" {
   }
 }
 
+test "a replay has each run's own deadline, and a new best only from when she set it" {
+  set_time_limit(240s)
+  tab = helpers.first_run()
+  helpers.come_back(tab)
+  set_off = (helpers.seconds_on(text_of(tab, "#watch")) * 250.0).round().to_int_clamped(0, 30_000)
+  helpers.run_at(tab, "Beat it: 9 s", "21000")
+  tab.press("p")
+  card = "#errand strong, #errand .watch b"
+  expect text_of(tab, card) == "A new best. | 8.4 s of 9"
+  tab.type("Timeline", "{set_off + 3 * 250}")
+  expect text_of(tab, card) == "3.0 s of 9"
+  tab.click(css(marks, text: "The moonflower"))
+  expect text_of(tab, card) == "9.2 s of 11" and tab.count(css("#errand .arrived")) == 1
+  tab.press("end")
+  expect text_of(tab, card) == "A new best. | 8.4 s of 9"
+}
+
 // Whether there's a petal anywhere up the middle of the wall ahead, for someone who's at rest.
 fn has_petals(tab: BrowserTab) -> Bool {
   [250.0, 275.0, 300.0].any(y => tab.color_at(css("#street"), 500.0, y).b > 230)
