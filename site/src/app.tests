@@ -279,6 +279,67 @@ test "in a window of any shape, at each stage of an errand, nothing overlaps or 
   expect tab.count(css(".cards > *")) == 3 and misfits(tab) == []
 }
 
+// The windows in which the offer is cut off or has to be scrolled, or its parts overlap.
+fn offer_misfits(tab: BrowserTab) -> List<(Int, Int)> {
+  var found = List<(Int, Int)>()
+  for (width, height) in windows[..] + [(390, 664), (390, 780), (568, 320)] {
+    tab.resize(width, height)
+    wait(400ms)
+    window = BoundingBox { x: 0.0, y: 0.0, width: F64(width), height: F64(height) }
+    sheet = tab.bounding_box(css("dialog"))
+    boxes = tab.bounding_boxes(css("dialog :is(h2, p, dd, button)"))
+    fits = holds(window, sheet)
+      and boxes.all(box => holds(sheet, box) and boxes.count(other => other.overlaps(box)) == 1)
+    if not fits { found.push((width, height)) }
+  }
+
+  found
+}
+
+test "in a window of any shape, her best, the offer's buttons and a new best's card all fit" {
+  set_time_limit(480s)
+  tab = helpers.first_run()
+  helpers.come_back(tab)
+  expect tab.count(css("dialog footer button")) == 4 and offer_misfits(tab) == []
+  tab.resize(1000, 600)
+  helpers.run_at(tab, "Beat it: 9 s", "26500")
+  tab.press("p")
+  expect tab.is_visible("A new best.") and paused_misfits(tab) == []
+  tab.press("p")
+  expect tab.is_visible("A new best.") and misfits(tab) == []
+  helpers.come_back(tab)
+  expect tab.count(css("#unbeatable")) == 1 and offer_misfits(tab) == []
+}
+
+test "on a phone, either way up, she can read her best and press each of the four buttons by touch" {
+  set_time_limit(480s)
+  tab = test_tabs.open_blank_tab()
+  tab.add_touch_screen()
+  tab.resize(1000, 600)
+  tab.set_frame_rate(5)
+  tab.visit("/")
+  wait(400ms)
+  talk_to_florist(tab)
+  helpers.run_at(tab, "Take the errand", "19500")
+  helpers.come_back(tab)
+  expect offer_misfits(tab) == []
+  for (width, height) in [(390, 780), (780, 360)] {
+    tab.resize(width, height)
+    for (button, card) in [
+      ("Beat it: 9 s", "Hurry to the North End. Follow the green pin. | 0.0 s of 9"),
+      ("Take the errand", "Hurry to the North End. Follow the green pin. | 0.0 s of 11"),
+      ("Show me the route", "This is the checked route. | 0.0 s of 11"),
+      ("Not now", ""),
+    ] {
+      expect tab.is_visible("Your best is 9.2 s on your watch.")
+      tab.tap(button)
+      expect tab.count(css("dialog")) == 0 and text_of(tab, "#errand p, #errand .watch b") == card
+      if card != "" { tab.tap("Give up") }
+      tab.tap("Talk to the florist")
+    }
+  }
+}
+
 test "the welcome card fits in a window of any shape when it tells of an unreadable logbook" {
   set_time_limit(120s)
   tab = open_town()

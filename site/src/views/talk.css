@@ -1,4 +1,4 @@
-.talk { width: min(32rem, 100vw - 1.5rem) }
+.talk { width: min(35rem, 100vw - 1.5rem) }
 h2 { margin: 0 0 0.75rem; font-size: 1.6rem }
 p { margin: 0.75rem 0 }
 .plea { font: italic 1.1rem / 1.45 var(--font-heading) }
@@ -9,6 +9,24 @@ dd { margin: 0; font-size: 0.9rem }
 dd b { display: block; font-size: 1.7rem; line-height: 1.2 }
 .watch b { color: var(--watch) }
 .town b { color: var(--town) }
-#best { color: var(--watch); font-weight: 600 }
+#best { color: var(--watch) }
 
 footer { display: flex; flex-wrap: wrap; justify-content: end; gap: 0.5rem; margin-top: 1rem }
+
+/* On a phone it's set closer, so that her best and all the buttons show with the rest. */
+@media (max-width: 380px), (max-width: 559px) and (max-height: 700px), (max-height: 560px) {
+  .talk { padding: 0.75rem 0.9rem; font-size: 0.8rem; line-height: 1.35 }
+  h2 { margin: 0; font-size: 1.2rem }
+  p, dl { margin: 0.35rem 0 }
+  .plea { font-size: 0.9rem; line-height: 1.3 }
+  dl div { padding: 0.3rem 0.6rem }
+  dd { font-size: 0.8rem }
+  dd b { font-size: 1.2rem }
+  footer { margin-top: 0.5rem }
+}
+
+@media (max-height: 560px) and (min-width: 560px) {
+  .talk { width: min(44rem, 100vw - 1.5rem); max-height: calc(100dvh - 0.5rem); padding-block: 0.5rem }
+  .talk > .caption { float: right; line-height: 1.5rem }
+  dd b { display: inline }
+}

@@ -42,18 +42,19 @@ view Terms(offer: Offer) {
       <dd><b>"{offer.errand.town_deadline} s"</b>" until {@story.in_town}"</dd>
     </div>
   </dl>
-  if @best is some(best) {
-    <p id="best">"Your best is {in_seconds(best)} on your watch."</p>
-    if @harder is none {
-      <p id="unbeatable" class="muted">
-        "No route was found that takes {seconds_to_beat(best)} s or less from here."
-      </p>
-    }
-  }
   <p id="checked" class="muted">
     "It can be done. A route from where you stand takes {in_seconds(@rehearsal.watch_taken())} on your watch, and {in_seconds(@rehearsal.town_taken())} in town."
   </p>
   <p class="muted">"The map's guide keeps to 92% of light speed, which may be too slow."</p>
+  if @best is some(best) {
+    <p>
+      <strong id="best">"Your best is {in_seconds(best)} on your watch."</strong>
+      if @harder is none {
+        " "
+        <span id="unbeatable">"No route of {seconds_to_beat(best)} s was found from here."</span>
+      }
+    </p>
+  }
   <footer>
     <button class="ghost" on.click={stroll.close()}>"Not now"</button>
     <button on.click={stroll.accept(offer, true)}>"Show me the route"</button>

@@ -60,7 +60,7 @@ test "she can beat her best a second at a time, for as long as there's a checked
   expect text_of(tab, "#errand .watch b") == "6.5 s of 7"
   come_back(tab)
   expect choices(tab)
-    == "Your best is 6.5 s on your watch. | No route was found that takes 6 s or less from here. | {usual_buttons}"
+    == "Your best is 6.5 s on your watch. | No route of 6 s was found from here. | {usual_buttons}"
 }
 
 test "a run that misses the deadline on the button is lost, and leaves her best alone" {
