@@ -34,6 +34,12 @@ pub type Journey {
   claim every pub method {
     if old @is_paused() or @is_paused() { identical(@outing, old @outing) }
   }
+  // Her best never gets worse.
+  claim every pub method {
+    every errand, best in old @outing.bests {
+      @outing.bests.get(errand) is some(now) and now <= best
+    }
+  }
   // Only a tick changes what she has lived.
   claim every pub method except [tick] {
     identical(@past, old @past) and @outing.walker == old @outing.walker
@@ -50,7 +56,7 @@ pub type Journey {
   }
 
 pub fn Journey.new() -> Journey {
-  claim result.ticks_kept() == 0 and not result.is_paused()
+  claim result.ticks_kept() == 0 and not result.is_paused() and result.outing.bests.is_empty()
 
   Journey {}
 }
@@ -166,6 +172,13 @@ pub fn Journey.walk_to(edit self, spot: Vector, ending: Ending = :stop) {
 }
 
 pub fn Journey.accept(edit self, offer: Offer, is_demonstration: Bool) {
+  // Her run is judged by the deadline that was offered.
+  claim if not @is_paused() and offer.start == @outing.walker {
+    @outing.run is some(run)
+      and run.errand == offer.errand
+      and run.watch_deadline == offer.watch_deadline
+  }
+
   if not @is_paused() { @outing.accept(offer, is_demonstration) }
 }
 

@@ -23,6 +23,31 @@ pub spec fn leads_in_time(run: Run, route: [Controls]) -> Bool {
   leads_in_time(next, route[1..])
 }
 
+// What her watch says when following `route` has ended the run, or the route has run out.
+spec fn watch_at_end(run: Run, route: [Controls]) -> Int {
+  claim result >= run.latest.watch
+
+  controls = route.first() else return run.latest.watch
+  next = run.after(controls) else return run.latest.watch
+  watch_at_end(next, route[1..])
+}
+
+// A route that's in time takes some time, and meets any other deadline that's at least that long.
+proof fn meets_deadline(run: Run, harder: Run, route: [Controls]) {
+  require run.outcome == :under_way, harder.outcome == :under_way, leads_in_time(run, route)
+  require harder.errand == run.errand, harder.stops_made == run.stops_made
+  require harder.start == run.start, harder.latest == run.latest
+  claim watch_at_end(run, route) > run.latest.watch
+  claim leads_in_time(harder, route)
+    == (watch_at_end(run, route) - run.start.watch <= harder.watch_deadline * million)
+
+  if run.after(route[0]) is some(next) and harder.after(route[0]) is some(harder_next) {
+    if next.outcome == :under_way and harder_next.outcome == :under_way {
+      meets_deadline(next, harder_next, route[1..])
+    }
+  }
+}
+
 // Walks a route with the same steps, and the same judge, as she would get.
 pub fn rehearse(errand: Errand, watch_deadline: Int, start: Walker, route: [Controls]) -> Run {
   proved require is_at(start, errand.start()), 0 < watch_deadline <= errand.watch_deadline
@@ -30,11 +55,14 @@ pub fn rehearse(errand: Errand, watch_deadline: Int, start: Walker, route: [Cont
   claim result.errand == errand and result.watch_deadline == watch_deadline
   claim result.start == start
   claim (result.outcome == :arrived) == leads_in_time(Run(errand, watch_deadline, start), route)
+  claim result.latest.watch == watch_at_end(Run(errand, watch_deadline, start), route)
 
   var run = Run(errand, watch_deadline, start)
   for done, controls in route {
     invariant leads_in_time(run, route[done..])
       == leads_in_time(Run(errand, watch_deadline, start), route)
+    invariant watch_at_end(run, route[done..])
+      == watch_at_end(Run(errand, watch_deadline, start), route)
 
     run = run.after(controls) else break
   }
@@ -75,7 +103,10 @@ pub fn Offer.to_beat(self, best: Int) -> Offer? {
     == (@rehearsal().watch_taken() <= seconds_to_beat(best) * million < @watch_deadline * million)
 
   watch_deadline = seconds_to_beat(best)
+  spec usual = Run(@errand, @watch_deadline, @start)
+  proof meets_deadline(usual, usual, @route)  // The route takes some time, so it can't meet 0 s.
   if not (0 < watch_deadline < @watch_deadline) { return none }
+  proof meets_deadline(usual, Run(@errand, watch_deadline, @start), @route)
   if rehearse(@errand, watch_deadline, @start, @route).outcome != :arrived { return none }
   Offer { ..self, watch_deadline }
 }

@@ -65,6 +65,9 @@ pub type Outing {
   claim every pub method {
     every errand, best in old @bests { @bests.get(errand) is some(now) and now <= best }
   }
+  // A best was in time, so the deadline that beats it is always shorter than the usual one.
+  claim every errand, best in @bests { best <= errand.watch_deadline * million }
+  // An arrival is compared with her best on that very errand.
   claim if @run is some(run) and run.outcome == :under_way {
     @earlier_best == @bests.get(run.errand)
   }
@@ -287,13 +290,12 @@ fn Outing.end_errand(edit self) {
   @pace = 0
   errand = @sight_earned() else return
   @sights_begun.push(Beginning { errand, town_time: @walker.town_time })
-  if @run is some(run) { @note_time(errand, run.watch_taken()) }
-  @walk_to(errand.viewpoint(), ending: :face(errand.sight()))
-}
+  if @run is some(run) {
+    edit best = @bests.get_or_insert(errand, run.watch_taken())
+    best = min(best, run.watch_taken())
+  }
 
-fn Outing.note_time(edit self, errand: Errand, taken: Int) {
-  edit best = @bests.get_or_insert(errand, taken)
-  best = min(best, taken)
+  @walk_to(errand.viewpoint(), ending: :face(errand.sight()))
 }
 
 fn Outing.controls(self, input: Input) -> Controls {
