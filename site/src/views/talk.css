@@ -11,6 +11,10 @@ dd b { display: block; font-size: 1.7rem; line-height: 1.2 }
 .town b { color: var(--town) }
 #best { color: var(--watch) }
 
+/* These keep a number on the same line as its unit. */
+#checked { text-wrap: balance }
+#unbeatable { display: inline-block }
+
 footer { display: flex; flex-wrap: wrap; justify-content: end; gap: 0.5rem; margin-top: 1rem }
 
 /* On a phone it's set closer, so that her best and all the buttons show with the rest. */
