@@ -1,0 +1,66 @@
+# Reviews
+
+## 2027-01-09, of b72f66c
+
+**Tried,** in Chromium, by page tests and by real keys and clicks on the built site: runs of the
+moonflower, the taper and the twin's wager, and then their offers; two of those offers on phones
+from 320×568 to 640×300; double clicks, held keys and dialogs within dialogs; a pause in a
+demonstration; a timeline past 120 s, which kept its frame rate; two tabs, full storage and damaged
+logbooks; and 750 random steps. On the rules alone: 2,500 guided walks, which all arrived, and 1,168
+offers asked for at rest, which were all made. No proved rule was seen to break. Nothing was tried
+on a real phone.
+
+### Bugs, worst first
+
+**1. A house behind her can be painted over the whole view.**
+
+- Input: on a new visit, hold ↑ for 12 s without steering. She pulls up at the north end of the High
+  Street, at (0, 172.3). Press B.
+- Right answer: the High Street, with the Gate Tower, the North End clock and the poster. That's
+  what she's looking at, and the page gives both clocks a tag and the poster its card. Turning ten
+  degrees shows them all.
+- What it did: the canvas is two flat colors, blue on the left and green on the right, with the tags
+  floating on them. It stays so while she stands, and in a pause with "Standing here". Seen at
+  1280×720, 1000×600 and 390×780.
+- It happens elsewhere too, and in the logbook's pictures. Saved entries with these poses, all at
+  rest, gave pictures that were mostly or wholly a flat color:
+
+  | x, in µm | y, in µm | facing |
+  |-|-|-|
+  | 0 | -3000000 | 0 |
+  | -47820899 | 17262989 | 59932 |
+  | 39856007 | -3131479 | 357195 |
+  | -881852 | 148453469 | 64385 |
+
+  Those last three are among 20 of 32,686 random poses, at rest and at speed, in which a nearby
+  face's outline disagreed badly with rays cast through the screen.
+
+**2. An offer can give a route of 7.0 s, and say that there's no route of 7 s.** This one is small.
+
+- Input: make TICKET.md's first run with the slider at 23000, for a best of 7.5 s, and come back.
+  Press "Not now", hold → for 1.6 s, and talk again.
+- Right answer: an offer that agrees with itself. README.md says that arriving on the very second is
+  in time, so a route that's said to take 7.0 s reads as meeting "Beat it: 7 s".
+- What it did: it says "A route from where you stand takes 7.0 s on your watch", and then "No route
+  of 7 s was found from here.", and has no "Beat it".
+- It needn't take a turn. After "Back to the start", the taper's route reads 9.0 s and takes a
+  little over, so any best from just over 9 s to 10 s should meet this. That run wasn't made.
+
+### For the owner to decide
+
+- **Should "Beat it" depend on which way she faces?** TICKET.md always offers it, but SPEC.md wants
+  a checked route. With a best of 7.5 s she has the button facing north, and loses it on the same
+  spot facing south. The offer doesn't say that turning round would bring it back.
+- **Should a held ↑ count when she takes an errand?** If she presses it while the offer is open, to
+  be ready, and then clicks "Take the errand", she stands at 0.0% with both deadlines running until
+  she presses it again. README.md gives that rule for a pause, but not for a dialog.
+- **Is "More speed would have spared your watch" right for someone who went flat out?** Press
+  "Beat it: 7 s", and put the slider at its top 0.6 s later. She's told that at 99.0%, when it was
+  the late start that lost the run.
+- **Should "Walk me there" give up an errand without asking?** Pressed in the logbook during a run,
+  even in a pause, it drops the run, and its card goes without a word.
+- **Should an erase hold against another open tab?** If that tab's watch is ten seconds behind, it
+  catches "The slow watch" again as soon as it's shown. The erased tab, where she hasn't moved, then
+  has 1/22 and no welcome card.
+- **Should news of finds keep off the map?** At 1000×600 three of them cover its south end for a few
+  seconds. At 1366×650 and in larger windows they didn't.
