@@ -64,3 +64,55 @@ on a real phone.
   has 1/22 and no welcome card.
 - **Should news of finds keep off the map?** At 1000×600 three of them cover its south end for a few
   seconds. At 1366×650 and in larger windows they didn't.
+
+## 2027-01-09, second review, of 654834b
+
+The code is as it was for the review above, so its bugs and questions still stand.
+
+**Tried,** on the built site in Chromium, where that review didn't look: all 14 effects and 4 posters
+in one visit, at 1280×720 and 390×780; 60 pictures from random spots, for things painted in the
+wrong order; the tags away from the High Street; the seconds after an arrival; drags that end on a
+panel; two fingers at once; Dvorak and Russian keys; larger default fonts; and blocked storage. On
+the rules alone: 680 "Walk me" trips from random places and speeds, which all led to their find or
+offer, with posters at both ends of their ranges; and 236 runs of the four errands, after which the
+guide never got stuck. No proved rule was seen to break. Touches and layouts were emulated, and
+nothing was tried on a real phone.
+
+### Bug
+
+**The Gate Tower doesn't count as in sight from about a third of the square, where it's plain to see.**
+
+- Input: on a new visit at 1280×720, pick (44, 90) on the map, which is by the Quay's name. Once she
+  has stopped, hold ← for 1.2 s, and wait. She's at (43.4, 89.5), with two whole faces of the tower
+  in the middle of the view, and the West Lane clock far off to their left.
+- Right answer: the tower has a tag, and "Clocks that disagree" is caught. The hint is "Stop where
+  you can see a near clock and a far one", and she has. README.md lets only houses and the gate's
+  piers hide a clock, and neither hides these faces. From (44, 72) she gets both the tag and the
+  find.
+- What it did: only the West Lane clock has a tag. After 20 s nothing had been caught there, and the
+  hint still asked her to do what she was doing. Heading straight for the tower from that spot, at
+  up to 92%, it never got a tag either.
+- It's the same on the Green, as at (-29, 92). On the rules alone, facing the tower from each whole
+  meter with y from 56 to 112, it didn't count at 1,453 of the 4,512 spots that had its south face on
+  the screen.
+
+### For the owner to decide
+
+- **Should a fast arrival be led round in a loop?** Make TICKET.md's first run, but hold ↑. The card
+  says "Watch it grow!", and the guide swerves her west to (-6, 165), turns her back, speeds her up
+  to 81% heading away from the flower, and turns her again. She only glimpses it on the way, and
+  five seconds later, when she faces it, it's nearly full grown. At that case's own 96.0% she's spun
+  a full circle. At 95.0% she just stops and watches. "Beat it" asks for the faster runs.
+- **Should Stop work while another finger is on the view?** With one finger down to steer, a tap on
+  Stop did nothing, and she went on at 64.6%. The slider does work that way.
+- **Should a slip of one pixel end a demonstration?** Three seconds into "Show me the route", click
+  the view and let the mouse move a pixel. The card goes without a word, and she runs on at 96.9%
+  with nobody steering.
+- **Should the notice that nothing can be saved cover the controls?** With storage full, her first
+  find brings up "Your changes couldn't be saved on this device." At 390×780 and 780×360 it lies over
+  the slider and Stop, while she walks on, until she dismisses it.
+- **Should a phone's layout allow for larger text?** With the browser's default font at 20 px, at
+  390×780, the Help button is wholly off the screen unless she pauses, and the page doesn't scroll.
+- **Should the letter keys suit other layouts?** Steering goes by a key's place, and the rest by its
+  letter. On Dvorak the key that steers right is E, so beside the florist it opens her offer instead.
+  With a Russian layout on, W works, and P, L and B do nothing.
