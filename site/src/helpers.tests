@@ -132,3 +132,6 @@ pub fn pixels(tab: BrowserTab) -> List<TestColor> {
 pub fn is_flower_ahead(tab: BrowserTab) -> Bool {
   tab.color_at(css("#street"), 500.0, 250.0).r > 180
 }
+
+// The road and its flagstones, as she sees them at rest.
+pub fn is_paving(color: TestColor) -> Bool { 70 < color.r < 95 and 100 < color.b < 125 }
