@@ -35,7 +35,8 @@ pub fn Brush.paint(self, part: Part) {
   paint = part.paint.mixed(sky.haze, 0.6 * distance / (distance + 220.0))
   match part.form {
     :face(corners, _) => @fill_polygon(corners, paint, part.beat)
-    :rod(from, to, width) => @fill_polygon(@ribbon(from, to, width), paint, part.beat)
+    :rod(from, to, width) =>
+      @fill_polygon(ribbon(@lens.eye.position, from, to, width), paint, part.beat)
     :letter(glyph, right) => {
       ink = if part.is_as_seen { part.paint } else { paint.shifted(seen.doppler * part.beat) }
       @fill_letter(part, glyph, right, ink)
@@ -46,8 +47,8 @@ pub fn Brush.paint(self, part: Part) {
 }
 
 // A rod is drawn as a strip that's turned to face her.
-fn Brush.ribbon(self, from: Vector, to: Vector, width: F64) -> List<Vector> {
-  side = (to - from).cross(@lens.eye.position - from).unit() * (width / 2.0)
+fn ribbon(eye: Vector, from: Vector, to: Vector, width: F64) -> List<Vector> {
+  side = (to - from).cross(eye - from).unit() * (width / 2.0)
   [from - side, from + side, to + side, to - side]
 }
 

@@ -1,0 +1,130 @@
+import ../rules/eye { Eye, Pose }
+import ../rules/lens { windows }
+import ../rules/walker { Heading, Pace, stride_for }
+import ./scene { Scenery }
+
+// How many times an outline goes round a point.
+fn windings(dots: [Dot], x: F64, y: F64) -> Int {
+  var turns = 0
+  for i, to in dots {
+    from = dots[(i + dots.size - 1) % dots.size]
+    if (from.y <= y) == (to.y <= y) { continue }
+    if from.x + (to.x - from.x) * (y - from.y) / (to.y - from.y) > x {
+      turns += if from.y <= y { 1 } else { -1 }
+    }
+  }
+
+  turns
+}
+
+// Which of some pixels the canvas would fill for a polygon.
+fn filled(lens: Lens, corners: [Vector], pixels: [(F64, F64)]) -> List<Bool> {
+  dots = lens.outline(corners)
+  pixels.map(((x, y)) => (windings(dots, x, y) % 2 != 0) != lens.is_inside_out(dots))
+}
+
+// Whether a ray from the eye meets a polygon, whose corners are given from the eye.
+fn meets(ray: Vector, corners: [Vector]) -> Bool {
+  var normal = Vector {}
+  for i, corner in corners { normal += corner.cross(corners[(i + 1) % corners.size]) }
+  if not corners.any(corner => corner.dot(normal) * ray.dot(normal) > 0.0) { return false }
+  across = ray.turned_right().on_ground()
+  along = ray.cross(across)
+  end_on = corners.map(corner => Dot { x: corner.dot(across), y: corner.dot(along), scale: 0.0 })
+  windings(end_on, 0.0, 0.0) != 0
+}
+
+// An outline is made of straight pieces, so it may be out by this many pixels.
+const slack = 2.0
+
+fn is_by_an_edge(lens: Lens, x: F64, y: F64, corners: [Vector]) -> Bool {
+  ray = lens.trace(x, y).offset
+  for i, from in corners {
+    to = corners[(i + 1) % corners.size]
+    normal = from.cross(to).unit()
+    foot = ray - normal * ray.dot(normal)
+    is_between = from.cross(foot).dot(normal) > 0.0 and foot.cross(to).dot(normal) > 0.0
+    for nearest in [from, if is_between { foot } else { to }] {
+      dot = lens.project(lens.eye.position + nearest)
+      if (dot.x - x).hypot(dot.y - y) <= slack { return true }
+    }
+  }
+
+  false
+}
+
+// The pixels, of a grid over the screen, that are filled for a face or a rod of the town though
+// their light doesn't come from it, or the other way round.
+fn mistakes(lens: Lens) -> List<(Vector, F64, F64)> {
+  pixels = List.filled_by(
+    42,
+    i => ((F64(i % 7) + 0.4) / 7.0 * lens.width, (F64(i / 7) + 0.4) / 6.0 * lens.height),
+  )
+  rays = pixels.map(((x, y)) => lens.trace(x, y).offset)
+  (scenery, eye) = (Scenery(), lens.eye.position)
+  var parts = scenery.distance.parts + scenery.ground.flat_map(prop => prop.parts)
+  for prop in scenery.in_view(lens, []) { parts.extend(prop.parts) }
+
+  var found = List<(Vector, F64, F64)>()
+  for part in parts {
+    // A small part can't go far wrong, and there are thousands.
+    if part.radius < 0.1 * (part.center - eye).length() { continue }
+    corners = match part.form {
+      :face(points, normal) if normal.dot(eye - points[0]) > 0.0 => points
+      :rod(from, to, width) => ribbon(eye, from, to, width)
+      else => continue
+    }
+
+    from_eye = corners.map(corner => corner - eye)
+    for i, is_filled in filled(lens, corners, pixels) {
+      (x, y) = pixels[i]
+      if is_filled != meets(rays[i], from_eye) and not is_by_an_edge(lens, x, y, from_eye) {
+        found.push((part.center, x, y))
+      }
+    }
+  }
+
+  found
+}
+
+fn lens_at(spot: Vector, heading: Heading, pace: Pace, glance: Heading, window: Int) -> Lens {
+  pose = Pose {
+    point: town.point_at(Vector(spot.x, spot.y, 1.7)),
+    town_time: 0,
+    stride: stride_for(heading, pace),
+    facing: (heading + glance) % walker.full_turn,
+  }
+
+  (width, height) = windows[window % windows.size]
+  Lens(Eye(pose), width, height)
+}
+
+type East = Int where -48_000 <= it <= 48_000
+type North = Int where -4_000 <= it <= 172_000
+
+test "from anywhere, at any speed and looking any way, a shape is filled just where she sees it" (
+  x: East,
+  y: North,
+  heading: Heading,
+  pace: Pace,
+  glance: Heading,
+  window: u8,
+) {
+  set_time_limit(120s)
+  picked = Vector(F64(x), F64(y)) / 1000.0
+  spot = if town.is_open_at(picked) { picked } else { town.nearest_clearing(picked) }
+  for (speed, aside) in [(0, 0), (pace, 0), (pace, 180_000), (pace, glance)] {
+    expect mistakes(lens_at(spot, heading, speed, aside, window)) == []
+  }
+}
+
+// Whole meters and right angles put corners and edges on the very line of her gaze.
+test "that holds with an edge or a corner straight behind her too" {
+  set_time_limit(120s)
+  spot = each(Vector(0.0, 172.0), Vector(0.0, -3.0), Vector(-44.0, 14.0), Vector(4.0, 126.0))
+  for heading in 0..360_000 by 90_000 {
+    for (pace, glance) in [(0, 0), (26_500, 0), (26_500, 90_000), (26_500, 180_000)] {
+      expect mistakes(lens_at(spot, heading, pace, glance, 3)) == []
+    }
+  }
+}
