@@ -46,23 +46,27 @@ pub fn Brush.paint(self, part: Part) {
   }
 }
 
-// A rod is drawn as a strip that's turned to face her.
+// A rod is drawn as a strip that's turned to face her. From its very axis there's none to see.
 fn ribbon(eye: Vector, from: Vector, to: Vector, width: F64) -> List<Vector> {
   side = (to - from).cross(eye - from).unit() * (width / 2.0)
+  if side.length() == 0.0 { return [] }
   [from - side, from + side, to + side, to - side]
 }
 
 fn Brush.fill_polygon(self, corners: [Vector], paint: Color, beat: F64) {
-  dots = @lens.outline(corners)
-  is_inside_out = @lens.is_inside_out(dots)
-  area = if is_inside_out { @whole_screen() } else { @area_of(dots) }
+  outlines = @lens.outlines(corners)
+  area = @area_of(outlines)
   if area.left >= area.right or area.top >= area.bottom { return }
 
   @pen.begin_path()
-  for dot in dots { @pen.line_to(dot.x, dot.y) }
-  if is_inside_out { @pen.rect(0, 0, @lens.width, @lens.height) }
+  for dots in outlines {
+    for i, dot in dots {
+      if i == 0 { @pen.move_to(dot.x, dot.y) } else { @pen.line_to(dot.x, dot.y) }
+    }
+  }
+
   @load(paint, beat, area)
-  @pen.fill(:evenodd)
+  @pen.fill()
 }
 
 // A ball keeps a round outline at any speed.
@@ -112,11 +116,13 @@ pub fn Brush.whole_screen(self) -> Area {
   Area { left: 0.0, top: 0.0, right: @lens.width, bottom: @lens.height }
 }
 
-fn Brush.area_of(self, dots: [Dot]) -> Area {
+fn Brush.area_of(self, outlines: [List<Dot>]) -> Area {
   var left = @lens.width, top = @lens.height, right = 0.0, bottom = 0.0
-  for dot in dots {
-    (left, right) = (min(left, dot.x), max(right, dot.x))
-    (top, bottom) = (min(top, dot.y), max(bottom, dot.y))
+  for dots in outlines {
+    for dot in dots {
+      (left, right) = (min(left, dot.x), max(right, dot.x))
+      (top, bottom) = (min(top, dot.y), max(bottom, dot.y))
+    }
   }
 
   Area {

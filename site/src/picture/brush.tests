@@ -19,8 +19,8 @@ fn windings(dots: [Dot], x: F64, y: F64) -> Int {
 
 // Which of some pixels the canvas would fill for a polygon.
 fn filled(lens: Lens, corners: [Vector], pixels: [(F64, F64)]) -> List<Bool> {
-  dots = lens.outline(corners)
-  pixels.map(((x, y)) => (windings(dots, x, y) % 2 != 0) != lens.is_inside_out(dots))
+  outlines = lens.outlines(corners)
+  pixels.map(((x, y)) => outlines.sum(dots => windings(dots, x, y)) != 0)
 }
 
 // Whether a ray from the eye meets a polygon, whose corners are given from the eye.
@@ -126,5 +126,23 @@ test "that holds with an edge or a corner straight behind her too" {
     for (pace, glance) in [(0, 0), (26_500, 0), (26_500, 90_000), (26_500, 180_000)] {
       expect mistakes(lens_at(spot, heading, pace, glance, 3)) == []
     }
+  }
+}
+
+test "it holds where a long edge loops round her, or the archway's pier is straight behind her" {
+  (spot, heading, pace, glance, window) = each(
+    (Vector(-0.68, 139.79), 292_320, 26_500, 280_050, 2),
+    (Vector(5.43, 166.93), 47_321, 18_311, 158_873, 2),
+    (Vector(26.0, 88.86), 213_583, 16_935, 164_778, 4),
+    (Vector(-29.42, 58.69), 2_419, 26_500, 235_289, 0),
+    (Vector(0.12, 112.34), 106_754, 2_958, 0, 2),
+  )
+  expect mistakes(lens_at(spot, heading, pace, glance, window)) == []
+}
+
+test "it holds on the very axis of a post, and in the plane of a sign" {
+  spot = each(Vector(-14.0, 65.0), Vector(-36.0, 67.5), Vector(4.3, 33.0))
+  for (pace, glance) in [(0, 0), (26_500, 0), (26_500, 90_000), (26_500, 180_000)] {
+    expect mistakes(lens_at(spot, 0, pace, glance, 3)) == []
   }
 }

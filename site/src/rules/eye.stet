@@ -81,5 +81,16 @@ fn transform(offset: Vector, velocity: Vector, gamma: F64) -> Sighting {
   }
 }
 
+// The point on a line that she sees as far from one end as from the other. At speed that may be a
+// long way from the middle that she'd see at rest, since it's the redder end that's magnified.
+pub fn Eye.halfway(self, from: Vector, to: Vector) -> Vector {
+  (start, end) = (from - @position, to - @position)
+  (a, b) = (@see(from).doppler.sqrt(), @see(to).doppler.sqrt())
+  half_cosine = (start.unit() + end.unit()).length() / 2.0
+  first = start.length() * a * (b + a * half_cosine)
+  second = end.length() * b * (a + b * half_cosine)
+  from + (to - from) * (first / max(first + second, 1e-9))
+}
+
 // The town time, in seconds, at which the light that she now sees left `source`.
 pub fn Eye.time_seen(self, source: Vector) -> F64 { @seconds - (source - @position).length() / c }

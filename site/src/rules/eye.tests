@@ -35,3 +35,15 @@ test "tracing a sighting leads back to its source" (stride: Stride, x: i8, y: i8
   expect (eye.position + traced.offset - source).length() < 1e-6
   expect traced.doppler.is_near(seen.doppler, 1e-6)
 }
+
+test "the point halfway along a line looks as far from one end as from the other" (
+  stride: Stride,
+  first: (i8, i8),
+  second: (i8, i8),
+) {
+  eye = Eye(Pose { ..Pose.of(Walker()), stride })
+  (from, to) = (Vector(F64(first.0), F64(first.1), 9.0), Vector(F64(second.0), F64(second.1)))
+  [start, middle, end] =
+    [from, eye.halfway(from, to), to].map(at => eye.see(at).offset.unit()) else return
+  expect (middle - start).length().is_near((middle - end).length(), 1e-6)
+}

@@ -32,14 +32,6 @@ test "a wall's edges are straight at rest, and bent at speed" {
   expect heights.max()?.round() == 128.0 and heights.count(height => height.round() == 123.0) == 2
 }
 
-test "a wall right behind her is inside out, and one right ahead isn't" {
-  lens = lens_at(0)
-  behind = [Vector(4.0, -2.0), Vector(-4.0, -2.0), Vector(-4.0, -2.0, 6.0), Vector(4.0, -2.0, 6.0)]
-  expect lens.is_inside_out(lens.outline(behind))
-  ahead = behind.map(corner => Vector(-corner.x, 2.0, corner.z))
-  expect not lens.is_inside_out(lens.outline(ahead))
-}
-
 test "nothing that lands on the screen is culled" (
   north: Reach,
   facing: Heading,

@@ -22,6 +22,20 @@ pub fn Vector.cross(self, other: Vector) -> Vector {
   Vector(@y * other.z - @z * other.y, @z * other.x - @x * other.z, @x * other.y - @y * other.x)
 }
 
+// The part of a polygon that's on the side of a plane that its normal points to.
+pub fn part_toward(normal: Vector, on_plane: Vector, corners: [Vector]) -> List<Vector> {
+  var part = List<Vector>()
+  var from = corners.last() else return part
+  for to in corners {
+    (start, end) = (normal.dot(from - on_plane), normal.dot(to - on_plane))
+    if (start < 0.0) != (end < 0.0) { part.push(from + (to - from) * (start / (start - end))) }
+    if end >= 0.0 { part.push(to) }
+    from = to
+  }
+
+  part
+}
+
 // The shorter way to turn from one bearing to another, in radians clockwise.
 pub fn turn_between(from: F64, to: F64) -> F64 { (to - from + pi).floor_mod(tau) - pi }
 
