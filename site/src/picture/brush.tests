@@ -24,7 +24,7 @@ fn filled(lens: Lens, corners: [Vector], pixels: [(F64, F64)]) -> List<Bool> {
 }
 
 // Whether a ray from the eye meets a polygon, whose corners are given from the eye.
-fn meets(ray: Vector, corners: [Vector]) -> Bool {
+pub fn meets(ray: Vector, corners: [Vector]) -> Bool {
   var normal = Vector {}
   for i, corner in corners { normal += corner.cross(corners[(i + 1) % corners.size]) }
   if not corners.any(corner => corner.dot(normal) * ray.dot(normal) > 0.0) { return false }
@@ -87,7 +87,7 @@ fn mistakes(lens: Lens) -> List<(Vector, F64, F64)> {
   found
 }
 
-fn lens_at(spot: Vector, heading: Heading, pace: Pace, glance: Heading, window: Int) -> Lens {
+pub fn lens_at(spot: Vector, heading: Heading, pace: Pace, glance: Heading, window: Int) -> Lens {
   pose = Pose {
     point: town.point_at(Vector(spot.x, spot.y, 1.7)),
     town_time: 0,
@@ -99,8 +99,14 @@ fn lens_at(spot: Vector, heading: Heading, pace: Pace, glance: Heading, window: 
   Lens(Eye(pose), width, height)
 }
 
-type East = Int where -48_000 <= it <= 48_000
-type North = Int where -4_000 <= it <= 172_000
+pub type East = Int where -48_000 <= it <= 48_000
+pub type North = Int where -4_000 <= it <= 172_000
+
+// Somewhere that she can stand, given in millimeters.
+pub fn spot_near(x: East, y: North) -> Vector {
+  picked = Vector(F64(x), F64(y)) / 1000.0
+  if town.is_open_at(picked) { picked } else { town.nearest_clearing(picked) }
+}
 
 test "from anywhere, at any speed and looking any way, a shape is filled just where she sees it" (
   x: East,
@@ -111,10 +117,8 @@ test "from anywhere, at any speed and looking any way, a shape is filled just wh
   window: u8,
 ) {
   set_time_limit(120s)
-  picked = Vector(F64(x), F64(y)) / 1000.0
-  spot = if town.is_open_at(picked) { picked } else { town.nearest_clearing(picked) }
   for (speed, aside) in [(0, 0), (pace, 0), (pace, 180_000), (pace, glance)] {
-    expect mistakes(lens_at(spot, heading, speed, aside, window)) == []
+    expect mistakes(lens_at(spot_near(x, y), heading, speed, aside, window)) == []
   }
 }
 

@@ -1,0 +1,53 @@
+import ../rules/vector { Vector }
+import ./brush { lens_at, meets }
+import ./shapes { Part }
+
+// How many meters from the eye a ray meets the front of a face, or a ball.
+fn depth_of(part: Part, eye: Vector, ray: Vector) -> F64? {
+  offset = part.center - eye
+  if offset.cross(ray).length() > part.radius { return none }
+  match part.form {
+    :face(corners, normal) if normal.dot(ray) < 0.0 and meets(ray, corners.map(at => at - eye)) =>
+      (corners[0] - eye).dot(normal) / ray.dot(normal)
+    :ball if offset.dot(ray) > 0.0 => offset.dot(ray)
+    else => none
+  }
+}
+
+// A tram's ends aren't quite flat as she sees them, so their depth may be out by this many meters.
+const unevenness = 0.2
+
+// Each prop that's painted over one that stands in front of it, at some pixel of a grid.
+fn showing_through(lens: Lens) -> List<(Vector, Vector)> {
+  (props, eye) = (Scenery().in_view(lens, []), lens.eye.position)
+  var found = Set<(Int, Int)>()
+  for i in 0..600 {
+    (x, y) = ((F64(i % 40) + 0.4) / 40.0 * lens.width, (F64(i / 40) + 0.4) / 15.0 * lens.height)
+    ray = lens.trace(x, y).offset.unit()
+    var met = List<(Int, F64)>()
+    for index, prop in props {
+      if (prop.center - eye).cross(ray).length() > prop.radius { continue }
+      if prop.parts.filter_map(part => depth_of(part, eye, ray)).min() is some(depth) {
+        met.push((index, depth))
+      }
+    }
+
+    last = met.last() else continue
+    nearest = met.min_by(one => one.1) else continue
+
+    // One lamp stands in a clock and another in a poster, so neither of those is in front.
+    is_apart = (props[last.0].center - props[nearest.0].center).length() > 1.5
+    if is_apart and last.1 > nearest.1 + unevenness { found.add((last.0, nearest.0)) }
+  }
+
+  found.keys().map(((over, under)) => (props[over].center, props[under].center))
+}
+
+test "neither a clock nor a house shows through a wall that's in front of it" {
+  (spot, facing) = each(
+    (Vector(-11.4, -2.6), 46_756),
+    (Vector(5.3, 110.1), 36_096),
+    (Vector(-46.8, -3.7), 186_878),
+  )
+  expect showing_through(lens_at(spot, facing, 0, 0, 3)) == []
+}
