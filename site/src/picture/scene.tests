@@ -1,5 +1,6 @@
 import ../rules/vector { Vector }
-import ./brush { lens_at, meets }
+import ../rules/walker { Heading }
+import ./brush { East, North, lens_at, meets, spot_near }
 import ./shapes { Part }
 
 // How many meters from the eye a ray meets the front of a face, or a ball.
@@ -50,4 +51,15 @@ test "neither a clock nor a house shows through a wall that's in front of it" {
     (Vector(-46.8, -3.7), 186_878),
   )
   expect showing_through(lens_at(spot, facing, 0, 0, 3)) == []
+}
+
+test "from anywhere, nothing is painted over what stands in front of it" (
+  x: East,
+  y: North,
+  facing: Heading,
+) {
+  set_time_limit(120s)
+  for turn in 0..360_000 by 90_000 {
+    expect showing_through(lens_at(spot_near(x, y), facing, 0, turn, 3)) == []
+  }
 }
