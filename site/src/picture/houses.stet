@@ -2,7 +2,7 @@
 import random { Rng }
 import ../rules/color { Color }
 import ../rules/town { Plot }
-import ../rules/vector { Vector }
+import ../rules/vector { Vector, part_toward }
 import ./shapes { Part, Prop, Wall, east, face, lit_face, north, south, west }
 
 // Every house stands on a square of this many meters.
@@ -33,10 +33,23 @@ pub fn all() -> List<Prop> {
   }
 
   for y in edge.south + 2..=edge.north by 8 {
-    houses.push(house(Vector(F64(edge.west) - half, F64(y)), [east], edit rng))
+    houses.push(cut_at_corners(house(Vector(F64(edge.west) - half, F64(y)), [east], edit rng)))
   }
 
   houses
+}
+
+// The west row's last houses would run on into the rows that they meet, and neither of two houses
+// that overlap can be painted first.
+fn cut_at_corners(house: Prop) -> Prop {
+  (first, last) = (Vector(0.0, F64(town.bounds.south)), Vector(0.0, F64(town.bounds.north)))
+  parts = house.parts.filter_map(part => {
+    :face(corners, _) = part.form else return part
+    kept = part_toward(north, first, part_toward(south, last, corners))
+    if kept.is_empty() { none } else { face(kept, part.paint) }
+  })
+
+  Prop(house.center, parts)
 }
 
 fn around(block: Plot, edit rng: Rng) -> List<Prop> {

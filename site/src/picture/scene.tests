@@ -1,4 +1,3 @@
-import ../rules/vector { Vector }
 import ../rules/walker { Heading }
 import ./brush { East, North, lens_at, meets, spot_near }
 import ./shapes { Part }
