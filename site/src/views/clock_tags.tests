@@ -1,4 +1,6 @@
-import ../rules/eye { eye_at }
+import test_tabs { BrowserTab, css, wait }
+import ../helpers { hold, open_town, text_of, walk_by_map }
+import ../rules/eye { Eye, Pose, eye_at }
 import ../rules/outing { Input, Outing }
 import ../rules/vector { Vector }
 
@@ -15,4 +17,32 @@ test "another clock still gets no tag while it looks small" {
   in_lane = eye_at(Vector(-44.0, 20.0), north: 0)
   expect tags_for(Lens(in_lane, 1600.0, 800.0)).map(tag => tag.reading.clock.name) == ["West Lane"]
   expect tags_for(Lens(in_lane, 800.0, 400.0)).is_empty()
+}
+
+fn tags_shown(tab: BrowserTab) -> Text { text_of(tab, "[data-clock] :is(span, small)") }
+
+test "from the east side of the square the tower has a tag, and its clock counts" with test_tabs {
+  set_time_limit(120s)
+  tab = open_town(width: 1280, height: 720)
+  walk_by_map(tab, 44.0, 90.0)
+  hold(tab, "left", 1200ms)
+  wait(5s)
+  expect tags_shown(tab) == "Gate Tower | light 12.7 s old | West Lane | light 23.3 s old"
+  expect tab.stored(:local, "logbook")?.contains("old_light") == true
+}
+
+test "from the Quay, with houses in the way, the tower has no tag" with test_tabs {
+  set_time_limit(120s)
+  tab = open_town(width: 1280, height: 720)
+  walk_by_map(tab, 44.0, 30.0)
+  walk_by_map(tab, 44.0, 34.0)
+  hold(tab, "left", 400ms)
+  expect tags_shown(tab) == ""
+}
+
+test "the tower has its tag from the Green, and from so near that its top is out of view" {
+  for spot in [Vector(-29.0, 92.0), Vector(0.0, 86.0)] {
+    lens = Lens(Eye(Pose.standing(spot, clocks.tower.center, 0)), 1280.0, 720.0)
+    expect tags_for(lens).count(tag => tag.reading.clock == clocks.tower) == 1
+  }
 }
