@@ -1,4 +1,9 @@
 import ../rules/eye { eye_at }
+import ../rules/lens { Lens }
+import ../rules/town { Plot }
+import ../rules/walker { Heading, Pace }
+import ./brush { East, North, lens_at, meets, spot_near }
+import ./houses
 
 // The seconds that each red hand of a clock points to, for someone who's south of it.
 fn second_hands(prop: Prop, clock: Clock) -> List<Int> {
@@ -28,4 +33,79 @@ test "at half a minute past 7:20, the three hands point to 220, 123 and 180 degr
     hand => hand.center.x.atan2(hand.center.z).to_degrees().floor_mod(360.0).round()
   )
   expect angles == [220.0, 123.0, 180.0]
+}
+
+// Whether one of the faces stands between the eye and a point.
+fn is_behind(parts: [Part], eye: Vector, point: Vector) -> Bool {
+  parts.any(part => {
+    :face(corners, normal) = part.form else return false
+    normal.dot(eye - corners[0]) * normal.dot(point - corners[0]) < -1e-9
+      and meets(point - eye, corners.map(corner => corner - eye))
+  })
+}
+
+// The walls that a plot would have if it were built up to the highest roof.
+fn built_up(plot: Plot) -> List<Part> {
+  (west, east) = (F64(plot.west), F64(plot.east))
+  (near, far) = (F64(plot.south), F64(plot.north))
+  feet = [Vector(west, near), Vector(east, near), Vector(east, far), Vector(west, far)]
+  List.filled_by(4, i => {
+    (from, to) = (feet[i], feet[(i + 1) % 4])
+    face([from, to, to + up * 13.2, from + up * 13.2], stone)
+  })
+}
+
+// This goes by the houses and the gate as they're painted.
+fn expect_counted_as_seen(lens: Lens, painted: [Part]) {
+  eye = lens.eye.position
+  readings = clocks.in_sight(lens)
+  for clock in [clocks.tower][..] + clocks.on_posts {
+    seen = shapes.compass.map(outward => clock.hub(outward)).filter(hub => {
+      (hub - clock.center).dot(eye - hub) > 0.0
+        and lens.shows(hub)
+        and not is_behind(painted, eye, hub)
+    })
+
+    hubs = readings.filter(reading => reading.clock == clock).map(reading => reading.hub)
+    expect hubs.size <= 1 and hubs.all(hub => seen.has(hub))
+
+    // Only the tower is tall enough to be seen over a roof.
+    roofs = if clock == clocks.tower { town.house_blocks[..] + [town.gate] } else { [] }
+    if seen.any(hub => not is_behind(roofs.flat_map(built_up), eye, hub)) { expect hubs.size == 1 }
+  }
+}
+
+fn buildings() -> List<Part> {
+  houses.all().flat_map(house => house.parts).filter(part => part.radius > 4.0) + gatehouse
+}
+
+test "from anywhere, a clock counts just when she sees the middle of a face, and by such a face" (
+  x: East,
+  y: North,
+  heading: Heading,
+  pace: Pace,
+  window: u8,
+) {
+  set_time_limit(120s)
+  painted = buildings()
+  for glance in 0..360_000 by 90_000 {
+    expect_counted_as_seen(lens_at(spot_near(x, y), heading, pace, glance, window), painted)
+  }
+}
+
+// Flat out, what's overhead shows in front of her.
+test "that holds under the gate, beside its piers, and just round the corner of a house" {
+  spot = each(
+    Vector(4.4, 117.0),
+    Vector(4.4, 111.0),
+    Vector(5.25, 112.4),
+    Vector(4.4, 53.65),
+    Vector(-7.0, 112.4),
+  )
+  painted = buildings()
+  for heading in 0..360_000 by 45_000 {
+    for pace in [0, 26_500] {
+      expect_counted_as_seen(lens_at(spot, heading, pace, 0, 3), painted)
+    }
+  }
 }

@@ -1,8 +1,10 @@
 import test_tabs { BrowserTab, css, wait }
 import ../helpers { hold, open_town, text_of, walk_by_map }
+import ../picture/brush { East, North, lens_at, spot_near }
 import ../rules/eye { Eye, Pose, eye_at }
 import ../rules/outing { Input, Outing }
 import ../rules/vector { Vector }
+import ../rules/walker { Heading, Pace }
 
 test "the tower keeps its tag all through a sprint toward it, in a window of any size" {
   (width, height) = each((320.0, 568.0), (390.0, 780.0), (640.0, 300.0), (1280.0, 800.0))
@@ -44,5 +46,27 @@ test "the tower has its tag from the Green, and from so near that its top is out
   for spot in [Vector(-29.0, 92.0), Vector(0.0, 86.0)] {
     lens = Lens(Eye(Pose.standing(spot, clocks.tower.center, 0)), 1280.0, 720.0)
     expect tags_for(lens).count(tag => tag.reading.clock == clocks.tower) == 1
+  }
+}
+
+test "a clock in sight has one tag in the window, unless it's small or another tag is there" (
+  x: East,
+  y: North,
+  heading: Heading,
+  pace: Pace,
+  window: u8,
+) {
+  for glance in 0..360_000 by 15_000 {
+    lens = lens_at(spot_near(x, y), heading, pace, glance, window)
+    tags = tags_for(lens)
+    expect tags.all(tag => 66.0 <= tag.x <= lens.width - 66.0 and 48.0 <= tag.y <= lens.height)
+    for reading in clocks.in_sight(lens) {
+      dot = lens.project(reading.hub)
+      radius = reading.clock.radius * dot.scale
+      count = tags.count(tag => tag.reading == reading)
+      is_crowded = tags.any(tag => (tag.x - dot.x).hypot(tag.y - dot.y) < 250.0 + 2.0 * radius)
+      expect count == 1
+        or (count == 0 and reading.clock != clocks.tower and (radius < 5.0 or is_crowded))
+    }
   }
 }
