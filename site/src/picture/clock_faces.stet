@@ -69,10 +69,10 @@ fn build_gatehouse() -> List<Part> {
 fn arch_in(wall: Wall) -> List<Vector> {
   curve = List.filled_by(13, i => {
     angle = pi * F64(i) / 12.0
-    wall.at(-4.9 * angle.cos(), 5.0 + 4.0 * angle.sin())
+    wall.at(-town.arch_reach * angle.cos(), town.arch_spring + 4.0 * angle.sin())
   })
 
-  [wall.at(-4.9, 0.0)][..] + curve + [wall.at(4.9, 0.0)]
+  [wall.at(-town.arch_reach, 0.0)][..] + curve + [wall.at(town.arch_reach, 0.0)]
 }
 
 // Each face is at its own distance, and so shows its own time.

@@ -71,19 +71,14 @@ pub proof fn no_step_turns_it_back(hub: Point, before: Walker, after: Walker) {
 // to gain in one of hers.
 pub data Reading { clock: Clock, hub: Vector, time: Int, age: Int, rate: F64 }
 
-// The clocks that are on the screen with no house in the way: the tower's, and then the nearest.
+// The clocks that show her the middle of a face: the tower's, and then the nearest.
 pub fn in_sight(lens: Lens) -> List<Reading> {
   claim every reading in result { is_true_to_its_light(reading, lens.eye.pose) }
 
   eye = lens.eye
   var readings = List<Reading>()
   for clock in [tower][..] + on_posts.sorted_by(post => (post.center - eye.position).length()) {
-    hub = clock.hub(side_toward(eye.position - clock.center))
-    is_facing_her = (eye.position - hub).dot(hub - clock.center) > 0.0
-    if not (is_facing_her and lens.shows(hub) and town.is_in_plain_view(eye.position, hub)) {
-      continue
-    }
-
+    hub = clock.hub_in_sight(lens) else continue
     time = time_shown(town.point_at(hub), eye.pose)
     readings.push(Reading {
       clock,
@@ -104,10 +99,12 @@ spec fn is_true_to_its_light(reading: Reading, pose: Pose) -> Bool {
     and not light_covers(hub, pose.point, reading.age - 1)
 }
 
-fn side_toward(offset: Vector) -> Vector {
-  if offset.x.abs() > offset.y.abs() {
-    Vector(offset.x.sign(), 0.0)
-  } else {
-    Vector(0.0, offset.y.sign())
-  }
+// The middle of the nearest face that's turned to her and on the screen, with nothing in the way.
+fn Clock.hub_in_sight(self, lens: Lens) -> Vector? {
+  eye = lens.eye.position
+  sides
+    .map(side => @hub(side))
+    .filter(hub => (eye - hub).dot(hub - @center) > 0.0)
+    .filter(hub => lens.shows(hub) and town.is_in_line_of_sight(eye, hub))
+    .min_by(hub => (hub - eye).length())
 }

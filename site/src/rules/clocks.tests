@@ -55,7 +55,12 @@ test "from anywhere, even under the gate, the tower's nearest time is its neares
     meters = faces.map(((east, north)) => (Vector(east, north, 17.5) - spot).length()).sorted()[0]
     time = tower.nearest_time(there.pose)
     expect (F64(time) / 1e6).is_near(-meters / 4.0, 1e-5)
-    expect readings(there).all(reading => reading.clock != tower or reading.time == time)
+
+    // The tag agrees with it, unless that face is out of sight.
+    reading = readings(there).first_where(one => one.clock == tower) else continue
+    hub = sides.map(side => tower.hub(side)).min_by(one => (one - spot).length()) else continue
+    is_seen = Lens(there, 1000.0, 600.0).shows(hub) and town.is_in_line_of_sight(spot, hub)
+    expect if is_seen { reading.time == time } else { reading.time <= time }
   }
 }
 

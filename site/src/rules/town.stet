@@ -53,9 +53,15 @@ pub fn is_open_at(spot: Vector) -> Bool { is_open(micrometers(spot.x), micromete
 
 // Whether a straight line over the ground comes within `margin` meters of the plot.
 fn Plot.is_crossed(self, from: Vector, to: Vector, margin: F64) -> Bool {
+  (enters, leaves) = @crossing(from, to, margin)
+  enters < leaves
+}
+
+// The shares of the way along that line at which it does so, and stops doing so.
+fn Plot.crossing(self, from: Vector, to: Vector, margin: F64) -> (F64, F64) {
   across = span(from.x, to.x, F64(@west) - margin, F64(@east) + margin)
   along = span(from.y, to.y, F64(@south) - margin, F64(@north) + margin)
-  max(max(across.0, along.0), 0.0) < min(min(across.1, along.1), 1.0)
+  (max(max(across.0, along.0), 0.0), min(min(across.1, along.1), 1.0))
 }
 
 // The shares of the way from `from` to `to` at which a line enters and leaves a range.
@@ -73,6 +79,26 @@ const buildings = house_blocks[..] + piers
 // Whether no house, and neither pier of the gate, stands between two spots.
 pub fn is_in_plain_view(from: Vector, to: Vector) -> Bool {
   not buildings.any(plot => plot.is_crossed(from, to, -0.1))
+}
+
+// No house has a ridge higher than this, and the gate is lower too.
+const highest_roof = 13.2
+
+// The archway reaches this far to each side, and its walls are upright to this height.
+pub const arch_reach = 4.9
+pub const arch_spring = 5.0
+
+// Whether a line of sight is clear of the houses and the gate, which are all taken to be as tall as
+// the highest roof.
+pub fn is_in_line_of_sight(eye: Vector, point: Vector) -> Bool {
+  headroom = highest_roof - eye.z
+  low_end = eye + (point - eye) * (headroom / max(point.z - eye.z, headroom))
+  if house_blocks.any(block => block.is_crossed(eye, low_end, 0.0)) { return false }
+  (enters, leaves) = gate.crossing(eye, low_end, 0.0)
+  enters >= leaves or [enters, leaves].all(share => {
+    at = eye + (low_end - eye) * share
+    at.x.abs() < arch_reach and at.z < arch_spring
+  })
 }
 
 // Whether she can walk straight between two spots, and stay `berth` meters from all that's in her

@@ -16,16 +16,17 @@ const tag_height = 48.0
 // looks smallest just when it races.
 const smallest_clock = 5.0
 
-// Where tags would overlap, the earlier clock keeps its own.
+// A tag is moved in from the window's edge. Where tags would overlap, the earlier clock keeps its
+// own.
 fn tags_for(lens: Lens) -> List<Tag> {
   var tags = List<Tag>()
   for reading in clocks.in_sight(lens) {
-    top = lens.project(reading.hub + up * (reading.clock.radius * 1.3))
-    looks_small = reading.clock.radius * top.scale < smallest_clock
+    looks_small = reading.clock.radius * lens.project(reading.hub).scale < smallest_clock
     if looks_small and reading.clock != clocks.tower { continue }
-    tag = Tag { reading, x: top.x, y: top.y }
-    is_on_screen = tag_width / 2.0 < tag.x < lens.width - tag_width / 2.0 and tag.y > tag_height
-    if is_on_screen and not tags.any(other => overlaps(tag, other)) { tags.push(tag) }
+    top = lens.project(reading.hub + up * (reading.clock.radius * 1.3))
+    x = max(tag_width / 2.0, min(top.x, lens.width - tag_width / 2.0))
+    tag = Tag { reading, x, y: max(top.y, tag_height) }
+    if not tags.any(other => overlaps(tag, other)) { tags.push(tag) }
   }
 
   tags

@@ -39,7 +39,7 @@ test "from the Quay, with houses in the way, the tower has no tag" with test_tab
   walk_by_map(tab, 44.0, 30.0)
   walk_by_map(tab, 44.0, 34.0)
   hold(tab, "left", 400ms)
-  expect tags_shown(tab) == ""
+  expect tags_shown(tab) == "The Quay | light 6.8 s old"
 }
 
 test "the tower has its tag from the Green, and from so near that its top is out of view" {
