@@ -40,17 +40,25 @@ pub fn pick_on_map(tab: BrowserTab, x: F64, y: F64) {
   tab.pointer_up()
 }
 
-// Where the map's arrow is, in meters. Its transform is "translate(X Y) rotate(DEGREES)".
-pub fn spot_on_map(tab: BrowserTab) -> (F64, F64) {
+// The numbers in the transform of the map's arrow, which is "translate(X Y) rotate(DEGREES)".
+fn arrow_on_map(tab: BrowserTab) -> List<F64> {
   transform = tab.attribute(css("#you"), "transform") else panic("the arrow has no transform")
-  numbers = transform
+  transform
     .replace("translate(", "")
+    .replace("rotate(", "")
     .replace(")", "")
     .words()
     .list()
     .filter_map(word => word.to_float())
+}
+
+// Where the map's arrow is, in meters.
+pub fn spot_on_map(tab: BrowserTab) -> (F64, F64) {
+  numbers = arrow_on_map(tab)
   (numbers[0], -numbers[1])
 }
+
+pub fn degrees_on_map(tab: BrowserTab) -> F64 { arrow_on_map(tab)[2] }
 
 // Walks her up the High Street to the florist, facing north, and starts a conversation.
 pub fn talk_to_florist(tab: BrowserTab) {

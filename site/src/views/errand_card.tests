@@ -1,7 +1,7 @@
-import test_tabs { css, role, wait }
+import test_tabs { BrowserTab, css, role, wait }
 import ../helpers {
-  come_back, first_run, hold, open_town, pick_on_map, run_at, save_logbook, spot_on_map,
-  talk_to_florist, text_of,
+  come_back, degrees_on_map, first_run, hold, open_town, pick_on_map, run_at, save_logbook,
+  spot_on_map, talk_to_florist, text_of, wait_for_the_end,
 }
 import ../rules/errands { Errand }
 import ../rules/guide { Guide }
@@ -60,6 +60,38 @@ test "holding the up arrow gets the moonflower there in time" {
   expect min(again.r, min(again.g, again.b)) > 230
   tab.press("l")
   expect tab.texts(role(:tab))[2] == "Sights 1/4"
+}
+
+// The yellow heart of each of the five blooms is where it should be once it's grown, for someone
+// who's at (0, `y`) and facing north in a window of 1280 by 720.
+fn blooms_shown(tab: BrowserTab, y: F64) -> Int {
+  scale = 640.0 / (172.9 - y)
+  [(-7.5, 4.0), (7.2, 4.6), (-4.2, 7.6), (4.4, 8.4), (0.0, 5.2)].count(((x, z)) => {
+    color = tab.color_at(css("#street"), 640.0 + x * scale, 417.6 - (z - 1.7) * scale)
+    color.r > 230 and 180 < color.g < 220 and color.b < 110
+  })
+}
+
+test "however fast she brings the moonflower, she's pulled up facing it, and sees it grow" {
+  set_time_limit(240s)
+  (pace, times) = each(("", "6.5 s of 11 | 26.7 s of 32"), ("19500", "9.2 s of 11 | 27.3 s of 32"))
+  tab = open_town(width: 1280, height: 720)
+  talk_to_florist(tab)
+  tab.click("Take the errand")
+  if pace == "" { tab.key_down("up") } else { tab.type("Pace", pace) }
+  wait_for_the_end(tab)
+  expect text_of(tab, "#errand b") == times
+
+  var y = spot_on_map(tab).1
+  for _ in 0..14 {
+    wait(200ms)
+    expect degrees_on_map(tab) == 0.0 and spot_on_map(tab).1 >= y
+    y = spot_on_map(tab).1
+  }
+
+  expect text_of(tab, "#speed") == "0.0%" and blooms_shown(tab, y) == 0
+  wait(15s)
+  expect blooms_shown(tab, y) == 5
 }
 
 test "a sight is entered once, as she arrives, and she's then free to walk on" {
