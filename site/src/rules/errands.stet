@@ -43,7 +43,7 @@ pub table Errand.stops(self) -> List<Vector> {
   :twin       => [Vector(0.0, 2.0), Vector(-14.0, 84.0)]
 }
 
-// What there is to see once it's done, and where she's taken to see it from.
+// What there is to see once it's done, and the best place to see it from.
 pub table Errand.sight(self) -> Vector {
   :moonflower => Vector(0.0, 172.9, 4.0)
   :ice        => Vector(22.0, 84.0, 3.0)

@@ -1,4 +1,5 @@
 // The visitor's walk, and who's steering it.
+import ./arrival { guide_to_sight }
 import ./errands { Errand, Run, is_at }
 import ./eye { Eye, Pose }
 import ./guide { Ending, Guide }
@@ -295,7 +296,8 @@ fn Outing.end_errand(edit self) {
     best = min(best, run.watch_taken())
   }
 
-  @walk_to(errand.viewpoint(), ending: :face(errand.sight()))
+  @pilot = :guide(guide_to_sight(errand, @walker, guided_pace))
+  @is_looking_back = false
 }
 
 fn Outing.controls(self, input: Input) -> Controls {

@@ -1,4 +1,5 @@
 import ./errands { Outcome }
+import ./lens { Lens }
 import ./walker { Heading }
 
 pub fn pass(edit outing: Outing, seconds: Int, input: Input = Input {}) {
@@ -141,6 +142,29 @@ test "after a run that's as fast as the checked route, she gets to watch the sig
   expect_to_watch(edit outing, errand)
 }
 
+test "she's left far enough from the balloon to see its top, which is 16.5 meters up" {
+  var outing = at_doorstep(:twin)
+  run_herself(edit outing, :twin)
+  pass(edit outing, 4)
+  top = Vector { ..Errand.twin.sight(), z: 16.5 }
+  expect Lens(outing.eye(), 1280.0, 720.0).shows(top)
+}
+
+test "any control takes over at once while she's being pulled up" {
+  var outing = at_doorstep(:moonflower)
+  run_herself(edit outing, :moonflower)
+  outing.tick(Input {})
+  match each(0..3) {
+    0 => outing.tick(Input { throttle: :faster })
+    1 => outing.tick(Input { turn: 1 })
+    else => outing.set_pace(top_pace)
+  }
+
+  before = outing.walker.pace
+  outing.tick(Input {})
+  expect outing.destination() is none and outing.walker.pace >= before > 26_000
+}
+
 type Meters = Int where 0 <= it <= 16
 
 // She makes for the last stop by way of a spot near it, and takes the last few meters as she likes.
@@ -212,11 +236,11 @@ test "each arrival begins a sight again, and until its light comes she sees it a
   }
 }
 
-test "old fireworks go on for about seven seconds after she has earned them again" {
+test "old fireworks go on for about seven and a half seconds after she has earned them again" {
   var outing = at_doorstep(:taper)
   run_herself(edit outing, :taper)
-  expect watch_it_begin(edit outing, :taper, true, long_ago).round() == 7.0
-  expect (Errand.taper.sight() - outing.eye().position).length().round() == 29.0
+  expect watch_it_begin(edit outing, :taper, true, long_ago).is_near(7.5, 0.1)
+  expect (Errand.taper.sight() - outing.eye().position).length().round() == 30.0
 }
 
 test "once a wall has stopped her, turning doesn't send her off again" {

@@ -15,8 +15,9 @@ pub const sharpest_turn = 1_000
 pub type Heading = Int where 0 <= it < full_turn
 pub type Turn = Int where -sharpest_turn <= it <= sharpest_turn
 
-// What she's asked to do for one tick.
-pub data Controls { pace: Pace = 0, turn: Turn = 0 }
+// What she's asked to do for one tick. If `is_pulling_up`, she slows to that pace as sharply as she
+// does for a wall.
+pub data Controls { pace: Pace = 0, turn: Turn = 0, is_pulling_up: Bool = false }
 
 // How much her pace can change in a tick.
 const speeding_up = 24
@@ -63,14 +64,16 @@ pub fn Walker.step(edit self, controls: Controls) {
 
   heading = (@heading + controls.turn).floor_mod(full_turn)
   safe = avoid_walls(@spot(), heading, approach(@pace, controls.pace))
-  wanted = stride_for(safe.heading, safe.pace)
+  braked = max(controls.pace, @pace - pulling_up)
+  pace = if controls.is_pulling_up { min(safe.pace, braked) } else { safe.pace }
+  wanted = stride_for(safe.heading, pace)
   is_free = town.is_open(@eye.x + wanted.east, @eye.y + wanted.north)
   stride = if is_free { wanted } else { Stride {} }
 
   self = Walker {
     eye: Point { ..@eye, x: @eye.x + stride.east, y: @eye.y + stride.north },
     heading: safe.heading,
-    pace: if is_free { safe.pace } else { 0 },
+    pace: if is_free { pace } else { 0 },
     stride,
     watch: @watch + tick,
     town_time: @town_time + stride.town_time(),
