@@ -428,6 +428,55 @@ test "on a phone, the racing tower has its tag, and every control of a pause wor
   expect text_of(tab, "#watch") == "6:00:03.6"
 }
 
+const cannot_save = "Your changes couldn't be saved on this device."
+
+fn boxes_of(tab: BrowserTab, target: Str) -> List<BoundingBox> {
+  if tab.texts(target).is_empty() { [] } else { tab.bounding_boxes(target) }
+}
+
+// Whether each notice, with its button, is in the window and off all that she may want to press.
+fn are_notices_clear(tab: BrowserTab) -> Bool {
+  window = tab.bounding_box(picture)
+  controls = ".dashboard, .timeline, .map, :is(header, .cards, dialog) button:not([role=alert] *)"
+  notices = boxes_of(tab, css(".toast, [role=alert]"))
+  boxes_of(tab, css(controls))
+    .all(control => notices.all(notice => holds(window, notice) and not notice.overlaps(control)))
+}
+
+test "with storage full she's told so, clear of the controls, and can stop and dismiss it" {
+  set_time_limit(120s)
+  (width, height) = each((390, 780), (780, 360), (1280, 800))
+  tab = open_town(width: width, height: height)
+  tab.set_storage_full(true)
+  tab.type("Pace", "7500")
+  wait(12s)
+  expect tab.is_visible(cannot_save) and tab.is_visible("Talk to the florist")
+  expect are_notices_clear(tab)
+  tab.click("Stop")
+  wait(1s)
+  expect text_of(tab, "#speed") == "0.0%"
+
+  // It doesn't come back with each find that can't be saved.
+  tab.click(css("[role=alert] button"))
+  finds = text_of(tab, "#finds")
+  hold(tab, "up", 3s)
+  expect text_of(tab, "#finds") != finds and not tab.is_visible(cannot_save)
+}
+
+test "on the way to the ice carver, news of her finds never covers the map" {
+  set_time_limit(120s)
+  tab = open_town()
+  pick_on_map(tab, 43.0, 4.0)
+  var has_had_news = false
+  while tab.count(css(".destination")) == 1 {
+    wait(400ms)
+    has_had_news = has_had_news or not tab.texts(css(".toast")).is_empty()
+    expect are_notices_clear(tab)
+  }
+
+  expect has_had_news
+}
+
 test "the town is still there after the window is resized behind a dialog" {
   tab = open_town()
   tab.press("l")
