@@ -1,3 +1,4 @@
+import random
 import test_tabs { BoundingBox, BrowserTab, css, wait }
 import ./helpers {
   hold, open_town, pick_on_map, seconds_on, talk_to_florist, text_of, three_fifths,
@@ -434,10 +435,10 @@ fn boxes_of(tab: BrowserTab, target: Str) -> List<BoundingBox> {
   if tab.texts(target).is_empty() { [] } else { tab.bounding_boxes(target) }
 }
 
-// Whether each notice, with its button, is in the window and off all that she may want to press.
+// Whether each notice is in the window, and off every panel that has something to press.
 fn are_notices_clear(tab: BrowserTab) -> Bool {
   window = tab.bounding_box(picture)
-  controls = ".dashboard, .timeline, .map, :is(header, .cards, dialog) button:not([role=alert] *)"
+  controls = ".dashboard, .timeline, .map, header button, .cards > :not([role=alert])"
   notices = boxes_of(tab, css(".toast, [role=alert]"))
   boxes_of(tab, css(controls))
     .all(control => notices.all(notice => holds(window, notice) and not notice.overlaps(control)))
@@ -475,6 +476,47 @@ test "on the way to the ice carver, news of her finds never covers the map" {
   }
 
   expect has_had_news
+}
+
+// The windows, of those above and some drawn ones, in which a notice is in her way.
+fn notice_misfits(tab: BrowserTab, seed: Int) -> List<(Int, Int)> {
+  var rng = random.new(seed), found = List<(Int, Int)>()
+  drawn = List.filled_by(12, _ => (560 + rng.below(800), 300 + rng.below(600)))
+  upright = List.filled_by(4, _ => (320 + rng.below(240), 568 + rng.below(300)))
+  for (width, height) in windows[..] + [(560, 300)] + drawn + upright {
+    tab.resize(width, height)
+
+    // Her watch is slow, so if the logbook can be emptied, it gets a find after each wait.
+    helpers.save_logbook(tab, [])
+    wait(600ms)
+    if not are_notices_clear(tab) { found.push((width, height)) }
+  }
+
+  found
+}
+
+test "in a window of any shape, whatever she's doing, no notice is in her way" {
+  set_time_limit(480s)
+  is_full = each(false, true)
+  tab = open_town()
+  tab.set_storage_full(is_full)
+  helpers.walk_by_map(tab, 0.0, 100.0)
+  helpers.come_back(tab)
+  tab.click("Not now")
+  expect notice_misfits(tab, 1) == []
+  tab.press("e")
+  tab.click("Take the errand")
+  expect notice_misfits(tab, 2) == []
+
+  // The cards are at their tallest with a lost errand and a poster.
+  tab.resize(1000, 600)
+  helpers.walk_by_map(tab, 0.0, 61.0)
+  tab.press("b")
+  expect notice_misfits(tab, 3) == []
+  expect tab.count(css(".late_by_watch, #poster")) == 2
+  expect if is_full { tab.is_visible(cannot_save) } else { tab.texts(css(".toast")).size > 0 }
+  tab.press("p")
+  expect notice_misfits(tab, 4) == []
 }
 
 test "the town is still there after the window is resized behind a dialog" {
