@@ -22,6 +22,7 @@ import ./views/hint_card { HintCard }
 import ./views/logbook_sheet { LogbookSheet }
 import ./views/pause_label { PauseLabel }
 import ./views/poster_card { PosterCard }
+import ./views/save_warning { SaveWarning }
 import ./views/street { Street }
 import ./views/talk { Talk }
 import ./views/timeline { Timeline }
@@ -75,6 +76,7 @@ view Page() {
       <div class="cards">
         if stroll.is_paused { <PauseLabel/> } else if stroll.shown.run is none { <HintCard/> }
         <ErrandCard/>
+        if journal.is_unsaved { <SaveWarning/> }
         if not stroll.shown.is_on_errand() { <PosterCard/> }
       </div>
       <TownMap/>

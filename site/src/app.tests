@@ -192,7 +192,7 @@ test "on a first sprint, the hint doesn't ask for a speed that she already has" 
 }
 
 test "the hint comes back if its effect stops showing before its turn" {
-  tab = open_town()
+  tab = open_town(width: 1280, height: 800)
   hold(tab, "up", 1200ms)
   expect text_of(tab, "#hint p, #speed") == "That's it. Keep it up. | 61.6%"
   tab.press("space")
@@ -476,6 +476,16 @@ test "on the way to the ice carver, news of her finds never covers the map" {
   }
 
   expect has_had_news
+}
+
+test "where there's room for fewer notices, she's shown the latest" {
+  tab = open_town(width: 1280, height: 800)
+  hold(tab, "up", 3s)
+  for (width, height, count) in [(1280, 800, 3), (1280, 720, 2), (1000, 600, 1), (390, 780, 1)] {
+    tab.resize(width, height)
+    news = tab.texts(css(".toast"))
+    expect news.size == count and news[0].starts_with("The crowded view.")
+  }
 }
 
 // The windows, of those above and some drawn ones, in which a notice is in her way.

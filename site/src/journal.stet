@@ -11,9 +11,10 @@ import ./rules/spotter { Spotter }
 import ./rules/walker { Walker }
 import ./views/explanations { explain }
 
-live slot = storage.slot("logbook", Logbook())
+live slot = storage.slot("logbook", Logbook(), shows_notice: false)
 
 pub live book = @slot.value
+pub live is_unsaved = @slot.has_failed
 
 // If there's no room to save, text that can't be read is still there after an erase.
 var has_erased = false

@@ -79,7 +79,7 @@ test "whatever she was doing, the visit that follows an erase goes just as a fir
 }
 
 test "the news of the last pupil's finds goes with an erase" {
-  tab = open_town()
+  tab = open_town(width: 1280, height: 800)
   hold(tab, "up", 3s)
   expect tab.texts(css(".toast")).size == 3
   ask_to_erase(tab, "Erase")

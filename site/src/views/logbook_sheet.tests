@@ -127,7 +127,7 @@ test "a saved logbook that can't be read gives an empty one" {
 }
 
 test "with no room to save, a find is still announced just once" {
-  tab = open_town()
+  tab = open_town(width: 1280, height: 800)
   tab.set_storage_full(true)
   walk_briskly(tab)
   expect tab.count(css(".toast"), showing: "Poster read") == 1
@@ -135,7 +135,7 @@ test "with no room to save, a find is still announced just once" {
 }
 
 test "news of a find doesn't cover a dialog" {
-  tab = open_town()
+  tab = open_town(width: 1280, height: 800)
   walk_briskly(tab)
   expect tab.texts(css(".toast")).size == 2
   tab.press("?")
