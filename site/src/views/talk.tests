@@ -1,6 +1,6 @@
 import test_tabs { BrowserTab, css, wait }
 import ../helpers {
-  ask_to_erase, come_back, first_run, is_flower_ahead, open_town, pick_on_map, run_at,
+  ask_to_erase, come_back, first_run, hold, is_flower_ahead, open_town, pick_on_map, run_at,
   talk_to_florist, text_of, wait_for_the_end, walk_by_map,
 }
 
@@ -126,4 +126,19 @@ test "each errand has its own best, the map counts, and a reload or an erase for
   tab.click("Not now")
   talk_to_carver(tab)
   expect choices(tab) == usual_buttons
+}
+
+test "a route that misses her deadline by under a tenth takes just over that second" {
+  set_time_limit(240s)
+  tab = first_run(pace: "23000")
+  come_back(tab)
+  expect text_of(tab, "#checked").contains("takes 6.5 s on your watch")
+  expect choices(tab) == choices_with("7.5 s", "Beat it: 7 s")
+  tab.click("Not now")
+  hold(tab, "right", 1600ms)
+  tab.click("Talk to the florist")
+  expect text_of(tab, "#checked")
+    == "It can be done. A route from where you stand takes just over 7 s on your watch, and 27.3 s in town."
+  expect choices(tab)
+    == "Your best is 7.5 s on your watch. | No route of 7 s was found from here. | {usual_buttons}"
 }
