@@ -25,6 +25,8 @@ pub view Talk(errand: Errand, offer: Offer?) {
   </dialog.Dialog>
 }
 
+fn route_time(time: Int, _best: Int?) -> Text { in_seconds(time) }
+
 view Terms(offer: Offer) {
   live story = story_of(offer.errand)
   live rehearsal = offer.rehearsal()
@@ -43,7 +45,7 @@ view Terms(offer: Offer) {
     </div>
   </dl>
   <p id="checked" class="muted">
-    "It can be done. A route from where you stand takes {in_seconds(@rehearsal.watch_taken())} on your watch, and {in_seconds(@rehearsal.town_taken())} in town."
+    "It can be done. A route from where you stand takes {route_time(@rehearsal.watch_taken(), @best)} on your watch, and {in_seconds(@rehearsal.town_taken())} in town."
   </p>
   <p class="muted">"The map's guide keeps to 92% of light speed, which may be too slow."</p>
   if @best is some(best) {

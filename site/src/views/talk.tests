@@ -3,6 +3,9 @@ import ../helpers {
   ask_to_erase, come_back, first_run, hold, is_flower_ahead, open_town, pick_on_map, run_at,
   talk_to_florist, text_of, wait_for_the_end, walk_by_map,
 }
+import ../rules/offers { beside_giver }
+import ../rules/spacetime { million }
+import ../rules/walker { Controls }
 
 with test_tabs
 
@@ -141,4 +144,24 @@ test "a route that misses her deadline by under a tenth takes just over that sec
     == "It can be done. A route from where you stand takes just over 7 s on your watch, and 27.3 s in town."
   expect choices(tab)
     == "Your best is 7.5 s on your watch. | No route of 7 s was found from here. | {usual_buttons}"
+}
+
+test "whichever way she faces, the route reads as fast enough just when she's offered Beat it" {
+  set_time_limit(240s)
+  errand = each(Errand.moonflower, :ice, :taper, :twin)
+  var visitor = beside_giver(errand)
+  for _ in 0..36 {
+    for _ in 0..10 { visitor.step(Controls { turn: 1_000 }) }
+    offer = Offer.find(errand, visitor) else panic("it wasn't offered")
+    time = offer.rehearsal().watch_taken()
+    expect route_time(time, none) == in_seconds(time)
+    for seconds in time / million - 1..=time / million + 1 {
+      best = seconds * million + 1
+      words = route_time(time, best)
+      is_over = words == "just over {seconds} s"
+      reads_in_time = words.replace(" s", "").to_float() is some(read) and read <= F64(seconds)
+      expect reads_in_time == (offer.to_beat(best) is not none)
+      expect if is_over { in_seconds(time) == "{seconds}.0 s" } else { words == in_seconds(time) }
+    }
+  }
 }
