@@ -3,6 +3,7 @@ import widgets/dialog
 import ../rules/dial { in_seconds }
 import ../rules/errands { Errand }
 import ../rules/offers { Offer, seconds_to_beat }
+import ../rules/spacetime { million }
 import ../stroll
 import ./stories { story_of }
 
@@ -25,7 +26,24 @@ pub view Talk(errand: Errand, offer: Offer?) {
   </dialog.Dialog>
 }
 
-fn route_time(time: Int, _best: Int?) -> Text { in_seconds(time) }
+// Times are rounded down, so one that misses the deadline to beat could read as that very second.
+fn route_time(time: Int, best: Int?) -> Text {
+  seconds = seconds_to_beat(best else return in_seconds(time))
+  if 0 < time - seconds * million < million / 10 {
+    "just over {seconds} s"
+  } else {
+    in_seconds(time)
+  }
+}
+
+test route_time {
+  7_000_000, 7_500_000 => "7.0 s"
+  7_004_000, 7_500_000 => "just over 7 s"
+  7_096_000, 8_000_000 => "just over 7 s"
+  7_100_000, 7_500_000 => "7.1 s"
+  7_004_000, 8_500_000 => "7.0 s"
+  7_004_000, 6_500_000 => "7.0 s"
+}
 
 view Terms(offer: Offer) {
   live story = story_of(offer.errand)

@@ -4,7 +4,6 @@ import ../helpers {
   talk_to_florist, text_of, wait_for_the_end, walk_by_map,
 }
 import ../rules/offers { beside_giver }
-import ../rules/spacetime { million }
 import ../rules/walker { Controls }
 
 with test_tabs
