@@ -1,5 +1,7 @@
 # Reviews
 
+The bugs below are fixed and the questions settled. README.md says how things stand.
+
 ## 2027-01-09, of b72f66c
 
 **Tried,** in Chromium, by page tests and by real keys and clicks on the built site: runs of the
