@@ -464,6 +464,19 @@ test "with storage full she's told so, clear of the controls, and can stop and d
   expect text_of(tab, "#finds") != finds and not tab.is_visible(cannot_save)
 }
 
+test "a save that works ends that notice, and the next that fails brings it back" {
+  set_time_limit(120s)
+  is_dismissed = each(false, true)
+  tab = open_town()
+  tab.key_down("up")
+  for is_full in [true, false, true] {
+    tab.set_storage_full(is_full)
+    wait(2s)
+    expect tab.is_visible(cannot_save) == is_full
+    if is_full and is_dismissed { tab.click(css("[role=alert] button")) }
+  }
+}
+
 test "on the way to the ice carver, news of her finds never covers the map" {
   set_time_limit(120s)
   tab = open_town()
