@@ -1,8 +1,11 @@
 // Steps that the page's tests share.
 import json
 import test_tabs { BrowserTab, TestColor, css, open_blank_tab, wait }
+import ./rules/effects { Effect }
+import ./rules/errands { Errand }
 import ./rules/eye { Pose }
 import ./rules/logbook { Entry, Find, Logbook }
+import ./rules/posters { Poster }
 import ./rules/walker { Walker }
 
 // A hair over 60% of light speed, where the Lorentz factor is 1.25 and the Doppler factor is 2.
@@ -107,6 +110,21 @@ pub fn save_logbook(tab: BrowserTab, finds: [Find]) {
   tab.store(:local, "logbook", json.encode(book))
 }
 
+// A new visit, in a window of 1280 by 720, whose saved logbook has every find.
+pub fn open_with_full_logbook() -> BrowserTab {
+  tab = open_town(width: 1280, height: 720)
+  save_logbook(
+    tab,
+    Effect.all.map(effect => Find.effect(effect))
+      + Poster.all.map(poster => Find.poster(poster))
+      + Errand.all.map(errand => Find.sight(errand)),
+  )
+
+  tab.reload()
+  wait(400ms)
+  tab
+}
+
 // Opens the logbook, asks to erase it, and presses a button in answer.
 pub fn ask_to_erase(tab: BrowserTab, answer: Str) {
   tab.press("l")
@@ -143,3 +161,32 @@ pub fn is_flower_ahead(tab: BrowserTab) -> Bool {
 
 // The road and its flagstones, as she sees them at rest.
 pub fn is_paving(color: TestColor) -> Bool { 70 < color.r < 95 and 100 < color.b < 125 }
+
+// How many of the five blooms have their yellow hearts where they should be once they're grown, on
+// a canvas of 16 by 9 that's painted from (0, `y`), facing north.
+pub fn blooms_shown(tab: BrowserTab, canvas: Str, y: F64) -> Int {
+  box = tab.bounding_box(canvas)
+  (middle, horizon) = (box.width / 2.0, 0.58 * box.height)
+  scale = middle / (172.9 - y)
+  [(-7.5, 4.0), (7.2, 4.6), (-4.2, 7.6), (4.4, 8.4), (0.0, 5.2)].count(((x, z)) => {
+    color = tab.color_at(canvas, middle + x * scale, horizon - (z - 1.7) * scale)
+    color.r > 230 and 180 < color.g < 220 and color.b < 110
+  })
+}
+
+// The colors of a patch of a canvas. Its middle is given as shares of the width and the height.
+pub fn colors_near(tab: BrowserTab, canvas: Str, across: F64, down: F64) -> List<TestColor> {
+  box = tab.bounding_box(canvas)
+  List.filled_by(25, i => {
+    (x, y) = (across + 0.01 * F64(i % 5 - 2), down + 0.01 * F64(i / 5 - 2))
+    tab.color_at(canvas, x * box.width, y * box.height)
+  })
+}
+
+// Nothing but the fountain's drops is this pale a blue.
+pub fn is_spray(color: TestColor) -> Bool {
+  190 < color.r < 225 and color.g > 225 and color.b > 240
+}
+
+// The evening sky is blue high up, so this is a balloon's stripe or a rocket's sparks.
+pub fn is_red(color: TestColor) -> Bool { color.r > color.b + 20 and color.r > color.g + 50 }

@@ -1,5 +1,5 @@
 import test_tabs { BrowserTab, css, wait }
-import ../helpers { hold, open_town, text_of, walk_by_map }
+import ../helpers { hold, open_town, spot_on_map, text_of, walk_by_map }
 import ../picture/brush { East, North, lens_at, spot_near }
 import ../rules/eye { Eye, Pose, eye_at }
 import ../rules/outing { Input, Outing }
@@ -40,6 +40,19 @@ test "from the Quay, with houses in the way, the tower has no tag" with test_tab
   walk_by_map(tab, 44.0, 34.0)
   hold(tab, "left", 400ms)
   expect tags_shown(tab) == "The Quay | light 6.8 s old"
+}
+
+test "before the gate and under it, the clocks beyond the archway have tags" with test_tabs {
+  set_time_limit(120s)
+  tab = open_town(width: 1280, height: 720)
+  walk_by_map(tab, 0.0, 100.0)
+  expect spot_on_map(tab) == (0.0, 99.2) and tags_shown(tab) == "North End | light 13.0 s old"
+  walk_by_map(tab, 0.0, 118.0)
+  tab.press("b")
+  wait(1s)
+  expect spot_on_map(tab) == (0.0, 117.2)
+  expect tags_shown(tab)
+    == "The Green | light 13.3 s old | High Street | light 18.1 s old | The Quay | light 18.7 s old"
 }
 
 test "the tower has its tag from the Green, and from so near that its top is out of view" {

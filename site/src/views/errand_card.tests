@@ -1,7 +1,8 @@
-import test_tabs { BrowserTab, css, role, wait }
+import test_tabs { css, role, wait }
 import ../helpers {
-  come_back, degrees_on_map, first_run, hold, open_town, pick_on_map, run_at, save_logbook,
-  spot_on_map, talk_to_florist, text_of, wait_for_the_end,
+  blooms_shown, colors_near, come_back, degrees_on_map, first_run, hold, is_red, is_spray,
+  open_town, pick_on_map, run_at, save_logbook, spot_on_map, talk_to_florist, text_of,
+  wait_for_the_end, walk_by_map,
 }
 import ../rules/errands { Errand }
 import ../rules/guide { Guide }
@@ -62,16 +63,6 @@ test "holding the up arrow gets the moonflower there in time" {
   expect tab.texts(role(:tab))[2] == "Sights 1/4"
 }
 
-// The yellow heart of each of the five blooms is where it should be once it's grown, for someone
-// who's at (0, `y`) and facing north in a window of 1280 by 720.
-fn blooms_shown(tab: BrowserTab, y: F64) -> Int {
-  scale = 640.0 / (172.9 - y)
-  [(-7.5, 4.0), (7.2, 4.6), (-4.2, 7.6), (4.4, 8.4), (0.0, 5.2)].count(((x, z)) => {
-    color = tab.color_at(css("#street"), 640.0 + x * scale, 417.6 - (z - 1.7) * scale)
-    color.r > 230 and 180 < color.g < 220 and color.b < 110
-  })
-}
-
 test "however fast she brings the moonflower, she's pulled up facing it, and sees it grow" {
   set_time_limit(240s)
   (pace, times) = each(("", "6.5 s of 11 | 26.7 s of 32"), ("19500", "9.2 s of 11 | 27.3 s of 32"))
@@ -89,9 +80,49 @@ test "however fast she brings the moonflower, she's pulled up facing it, and see
     y = spot_on_map(tab).1
   }
 
-  expect text_of(tab, "#speed") == "0.0%" and blooms_shown(tab, y) == 0
+  expect text_of(tab, "#speed") == "0.0%" and blooms_shown(tab, css("#street"), y) == 0
   wait(15s)
-  expect blooms_shown(tab, y) == 5
+  expect blooms_shown(tab, css("#street"), y) == 5
+}
+
+test "the map gets the key of ice there in time, and she's left facing the fountain" {
+  set_time_limit(240s)
+  tab = open_town(width: 1280, height: 720)
+  walk_by_map(tab, 43.0, 4.0)
+  tab.click("Talk to the ice carver")
+  tab.click("Take the errand")
+  pick_on_map(tab, 26.0, 75.0)
+  wait_for_the_end(tab)
+  expect text_of(tab, "#errand b") == "9.1 s of 11 | 20.3 s of 24"
+  expect text_of(tab, status) == "The key turns, and the fountain plays."
+  wait(10s)
+  expect text_of(tab, "#speed") == "0.0%"
+  expect spot_on_map(tab) == (29.4, 71.0) and degrees_on_map(tab) == 329.0
+  expect colors_near(tab, css("#street"), 0.5, 0.35).any(is_spray)
+  expect text_of(tab, "[data-clock='Gate Tower'] small") == "light 13.6 s old"
+}
+
+test "the map wins her twin's wager, and she's left where the whole balloon is in view" {
+  set_time_limit(240s)
+  tab = open_town(width: 1280, height: 720)
+  walk_by_map(tab, -9.0, 86.0)
+  tab.click("Talk to your twin")
+  tab.click("Take the errand")
+  pick_on_map(tab, 0.0, 2.0)
+  expect test_tabs.becomes_true(15s, () => tab.has_text(css(status), "Hurry to your twin."))
+  pick_on_map(tab, -14.0, 84.0)
+  wait_for_the_end(tab)
+  expect text_of(tab, status) == "She's the older twin now, and up goes the balloon."
+  wait(25s)
+  (x, y) = spot_on_map(tab)
+  expect text_of(tab, "#speed") == "0.0%" and 24.0 <= (x + 27.0).hypot(y - 80.0) <= 26.0
+
+  // Its stripes are in the middle of the view, and there's sky all along the top.
+  expect colors_near(tab, css("#street"), 0.5, 0.15).any(is_red)
+  for across in 520..=760 by 20 {
+    sky = tab.color_at(css("#street"), F64(across), 2.0)
+    expect sky.b > 2 * sky.r
+  }
 }
 
 test "a sight is entered once, as she arrives, and she's then free to walk on" {
@@ -145,6 +176,23 @@ test "dawdling loses the errand, and she can ask for it again" {
   expect text_of(tab, "#errand b") == "0.0 s of 11 | 0.0 s of 32"
   tab.click("Give up")
   expect tab.count(css("#errand")) == 0
+}
+
+test "the taper is still alight on the very second of its deadline, and out just after" {
+  set_time_limit(240s)
+  tab = open_town(width: 1280, height: 720)
+  walk_by_map(tab, -43.0, 154.0)
+  tab.click("Talk to the firework maker")
+  expect text_of(tab, "dialog dd")
+    == "15 s until the taper burns out | 41 s until the tide soaks the fuses"
+  expect text_of(tab, "#checked").ends_with("takes 9.7 s on your watch, and 33.9 s in town.")
+  tab.click("Take the errand")
+  wait(15s)
+  card = "{status}, #errand .watch b"
+  expect text_of(tab, card) == "Hurry to the Quay. Follow the green pin. | 15.0 s of 15"
+  wait(200ms)
+  expect text_of(tab, card)
+    == "Too late: the taper burns out. More speed would have spared your watch. | over 15 s"
 }
 
 test "on a phone that's held sideways, a lost errand can be closed" {

@@ -1,5 +1,5 @@
 import test_tabs { BrowserTab, css, in_row, role, wait }
-import ../helpers { open_town, spot_on_map, text_of }
+import ../helpers { open_town, open_with_full_logbook, spot_on_map, text_of }
 
 with test_tabs
 
@@ -23,6 +23,25 @@ test "an empty logbook has hints, and no explanations" {
     "Walk toward it at 90% to 96% of light speed.",
     "Pass under it and look back, at 45% to 77% of light speed.",
   ]
+}
+
+test "a full logbook is counted, leaves nothing to hint at, and explains each poster and sight" {
+  set_time_limit(120s)
+  tab = open_with_full_logbook()
+  expect text_of(tab, "#finds") == "22/22"
+  expect text_of(tab, "#hint p")
+    == "Your logbook is full, and you're younger than you should be. Enjoy the evening."
+  tab.press("l")
+  tab.click("Posters 4/4")
+  (titles, pages) = (tab.texts(css("article h3")), tab.texts(css("article p")))
+  expect titles[1] == "The West Lane poster" and titles[3] == "The North End poster"
+  expect pages[1]
+    == "Its ink glows at 1600 nm, and eyes see only from 400 to 700. Walking toward it squeezes its waves into that range at 69% to 88% of light speed."
+  expect pages[3]
+    == "Its ink glows at 250 nm, and eyes see only from 400 to 700. Walking away stretches its waves into that range at 45% to 77% of light speed."
+  tab.click("Sights 4/4")
+  expect tab.texts(css("article p"))[3]
+    .starts_with("You had 58 seconds of town time, and only 22 of your own.")
 }
 
 test "what she catches is announced once, explained, and kept after a reload" {
