@@ -2,7 +2,7 @@
 import browser
 import math { tau }
 import ../rules/color { Color }
-import ../rules/town
+import ../rules/sight_lines
 import ../rules/vector { Vector, up }
 import ../rules/lens { Dot, Lens }
 import ./shapes { Part }
@@ -25,7 +25,7 @@ fn Brush.is_worth_painting(self, part: Part) -> Bool {
 
   @lens.may_show(part.center, part.radius)
     and part.radius * slant * @lens.focal >= smallest_part * eye.see(part.center).offset.length()
-    and not town.is_hidden(eye.position, part.center, part.radius)
+    and not sight_lines.is_hidden_by_lowest_walls(eye.position, part.center, part.radius)
 }
 
 pub fn Brush.paint(self, part: Part) {

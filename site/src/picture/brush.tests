@@ -1,5 +1,6 @@
 import ../rules/eye { Eye, Pose }
 import ../rules/lens { windows }
+import ../rules/town
 import ../rules/walker { Heading, Pace, stride_for }
 import ./scene { Scenery }
 

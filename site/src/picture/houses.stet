@@ -8,7 +8,6 @@ import ./shapes { Part, Prop, Wall, east, face, lit_face, north, south, west }
 // Every house stands on a square of this many meters.
 const side = 8.0
 const half = side / 2.0
-const story = 3.0
 
 const plasters = [0xe8735a, 0xf2c14e, 0x5fb7a8, 0xf4e4c8, 0x7f9fd8, 0xd9577a, 0x9cc26b, 0xf0a05a]
 const roofs = [0x8a3f3a, 0x4a4e73, 0x6b4560]
@@ -19,7 +18,7 @@ const dark_glass = Color(0x2b3566)
 
 data Design { stories: Int, plaster: Color, roof: Color, door: Color }
 
-fn Design.eaves(self) -> F64 { town.lowest_eaves + F64(@stories - 2) * story }
+fn Design.eaves(self) -> F64 { town.eaves_height(@stories) }
 
 pub fn all() -> List<Prop> {
   var rng = random.new(1905), houses = List<Prop>()
@@ -72,7 +71,7 @@ fn around(block: Plot, edit rng: Rng) -> List<Prop> {
 // `fronts` are the sides that face a street. The first has the gable and the door.
 fn house(center: Vector, fronts: [Vector], edit rng: Rng) -> Prop {
   design = Design {
-    stories: 2 + rng.below(2),
+    stories: town.fewest_stories + rng.below(town.most_stories - town.fewest_stories + 1),
     plaster: pick(plasters, edit rng),
     roof: pick(roofs, edit rng),
     door: pick(doors, edit rng),
@@ -95,7 +94,7 @@ fn pick(colors: [Int], edit rng: Rng) -> Color { Color(colors[rng.below(colors.s
 // The four walls and the roof.
 fn shell(center: Vector, front: Vector, design: Design) -> List<Part> {
   eaves = design.eaves()
-  ridge = eaves + 3.6
+  ridge = eaves + town.gable_height
   var parts = List<Part>()
   for outward in [front.turned_right(), -front.turned_right()] {
     wall = Wall.facing(center + outward * half, outward)
@@ -120,7 +119,7 @@ fn shell(center: Vector, front: Vector, design: Design) -> List<Part> {
 fn windows(wall: Wall, design: Design, edit rng: Rng) -> List<Part> {
   var parts = [lit_face(wall.rectangle(0.0, 0.0, side, 0.5), design.plaster * 0.6)].list()
   for floor in 0..design.stories {
-    sill = F64(floor) * story + 1.1
+    sill = F64(floor) * town.story_height + 1.1
     for x in [-2.4, 0.0, 2.4] {
       if floor == 0 and x == 0.0 { continue }
       glass = if rng.chance(0.55) { lamplight } else { dark_glass }
@@ -140,4 +139,14 @@ fn doorway(wall: Wall, design: Design) -> List<Part> {
     lit_face(wall.rectangle(0.0, 0.0, 1.25, 2.1), design.door),
     face(wall.rectangle(0.0, 2.22, 1.25, 0.38), lamplight),
   ]
+}
+
+test "the highest roof is 13.2 meters up, both as it's painted and as it's taken to be" {
+  parts = all().flat_map(one => one.parts)
+  heights = parts.filter_map(part => {
+    :face(corners, _) = part.form else return none
+    corners.map(corner => corner.z).max()
+  })
+
+  expect heights.max() == 13.2 and town.highest_roof == 13.2
 }

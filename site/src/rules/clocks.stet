@@ -1,6 +1,7 @@
 // The town's clocks. They all keep town time, and seem to disagree only because light is slow.
 import ./eye { Pose }
 import ./lens { Lens }
+import ./sight_lines
 import ./spacetime { Point, light_covers, moment_seen }
 import ./town
 import ./vector { Vector }
@@ -105,6 +106,6 @@ fn Clock.hub_in_sight(self, lens: Lens) -> Vector? {
   sides
     .map(side => @hub(side))
     .filter(hub => (eye - hub).dot(hub - @center) > 0.0)
-    .filter(hub => lens.shows(hub) and town.is_in_line_of_sight(eye, hub))
+    .filter(hub => lens.shows(hub) and sight_lines.is_clear_of_highest_roofs(eye, hub))
     .min_by(hub => (hub - eye).length())
 }

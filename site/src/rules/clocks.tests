@@ -59,7 +59,8 @@ test "from anywhere, even under the gate, the tower's nearest time is its neares
     // The tag agrees with it, unless that face is out of sight.
     reading = readings(there).first_where(one => one.clock == tower) else continue
     hub = sides.map(side => tower.hub(side)).min_by(one => (one - spot).length()) else continue
-    is_seen = Lens(there, 1000.0, 600.0).shows(hub) and town.is_in_line_of_sight(spot, hub)
+    is_seen =
+      Lens(there, 1000.0, 600.0).shows(hub) and sight_lines.is_clear_of_highest_roofs(spot, hub)
     expect if is_seen { reading.time == time } else { reading.time <= time }
   }
 }

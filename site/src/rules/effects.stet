@@ -4,8 +4,8 @@ import ./eye { Eye }
 import ./lanterns
 import ./lens { Lens }
 import ./rides
+import ./sight_lines
 import ./spacetime { million }
-import ./town
 import ./vector { Vector }
 
 // They're in the order that she's likely to come on them.
@@ -58,7 +58,7 @@ fn disagreement(lens: Lens) -> Int {
 fn is_watching(lens: Lens, spot: Vector, range: F64) -> Bool {
   (spot - lens.eye.position).length() < range
     and lens.shows(spot)
-    and town.is_in_plain_view(lens.eye.position, spot)
+    and sight_lines.is_clear_on_the_plan(lens.eye.position, spot)
 }
 
 fn lantern_colors(lens: Lens) -> Int {

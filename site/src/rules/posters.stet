@@ -2,6 +2,7 @@
 import ./color { Color, red_limit, violet_limit }
 import ./eye { Eye, Pose }
 import ./lens { Lens }
+import ./sight_lines
 import ./spacetime { million }
 import ./town
 import ./vector { Vector }
@@ -126,5 +127,5 @@ fn is_noticed(poster: Poster, lens: Lens) -> Bool {
     and is_square_on
     and is_before_her
     and lens.shows(poster.center())
-    and town.is_in_plain_view(eye.position, poster.center())
+    and sight_lines.is_clear_on_the_plan(eye.position, poster.center())
 }

@@ -1,4 +1,4 @@
-// The town's plan: where its streets run, and where the visitor can walk.
+// The town's plan: where its streets run, how tall it's built, and where the visitor can walk.
 import ./spacetime { Point, million }
 import ./vector { Vector }
 
@@ -22,7 +22,25 @@ pub const market = Plot { west: 6, east: 38, south: 66, north: 102 }
 
 // The Gate Tower bridges the High Street, and its piers stand where she can't walk anyway.
 pub const gate = Plot { west: -6, east: 6, south: 114, north: 122 }
-const piers = [Plot { ..gate, east: -5 }, Plot { ..gate, west: 5 }]
+pub const piers = [Plot { ..gate, east: -5 }, Plot { ..gate, west: 5 }]
+
+// The archway reaches this far to each side, and its walls are upright to this height.
+pub const arch_reach = 4.9
+pub const arch_spring = 5.0
+
+// A house has two stories or three, and a gable over them. Heights are in meters.
+pub const fewest_stories = 2
+pub const most_stories = 3
+pub const story_height = 3.0
+pub const gable_height = 3.6
+pub const lowest_eaves = 6.6
+
+pub fn eaves_height(stories: Int) -> F64 {
+  lowest_eaves + F64(stories - fewest_stories) * story_height
+}
+
+// The gate is lower than this too, apart from its tower.
+pub const highest_roof = eaves_height(most_stories) + gable_height
 
 pub const wheel_yard = Plot { west: -32, east: -16, south: 96, north: 100 }
 pub const fountain = Plot { west: 20, east: 24, south: 82, north: 86 }
@@ -51,14 +69,15 @@ pub fn is_open(x: Int, y: Int) -> Bool {
 
 pub fn is_open_at(spot: Vector) -> Bool { is_open(micrometers(spot.x), micrometers(spot.y)) }
 
-// Whether a straight line over the ground comes within `margin` meters of the plot.
-fn Plot.is_crossed(self, from: Vector, to: Vector, margin: F64) -> Bool {
+// Whether a straight line over the ground comes within `margin` meters of the plot. If that's
+// negative, the line has to go as far inside it.
+pub fn Plot.is_crossed(self, from: Vector, to: Vector, margin: F64) -> Bool {
   (enters, leaves) = @crossing(from, to, margin)
   enters < leaves
 }
 
 // The shares of the way along that line at which it does so, and stops doing so.
-fn Plot.crossing(self, from: Vector, to: Vector, margin: F64) -> (F64, F64) {
+pub fn Plot.crossing(self, from: Vector, to: Vector, margin: F64) -> (F64, F64) {
   across = span(from.x, to.x, F64(@west) - margin, F64(@east) + margin)
   along = span(from.y, to.y, F64(@south) - margin, F64(@north) + margin)
   (max(max(across.0, along.0), 0.0), min(min(across.1, along.1), 1.0))
@@ -72,33 +91,6 @@ fn span(from: F64, to: F64, low: F64, high: F64) -> (F64, F64) {
 
   (first, second) = ((low - from) / (to - from), (high - from) / (to - from))
   (min(first, second), max(first, second))
-}
-
-const buildings = house_blocks[..] + piers
-
-// Whether no house, and neither pier of the gate, stands between two spots.
-pub fn is_in_plain_view(from: Vector, to: Vector) -> Bool {
-  not buildings.any(plot => plot.is_crossed(from, to, -0.1))
-}
-
-// No house has a ridge higher than this, and the gate is lower too.
-const highest_roof = 13.2
-
-// The archway reaches this far to each side, and its walls are upright to this height.
-pub const arch_reach = 4.9
-pub const arch_spring = 5.0
-
-// Whether a line of sight is clear of the houses and the gate, which are all taken to be as tall as
-// the highest roof.
-pub fn is_in_line_of_sight(eye: Vector, point: Vector) -> Bool {
-  headroom = highest_roof - eye.z
-  low_end = eye + (point - eye) * (headroom / max(point.z - eye.z, headroom))
-  if house_blocks.any(block => block.is_crossed(eye, low_end, 0.0)) { return false }
-  (enters, leaves) = gate.crossing(eye, low_end, 0.0)
-  enters >= leaves or [enters, leaves].all(share => {
-    at = eye + (low_end - eye) * share
-    at.x.abs() < arch_reach and at.z < arch_spring
-  })
 }
 
 // Whether she can walk straight between two spots, and stay `berth` meters from all that's in her
@@ -132,19 +124,6 @@ pub fn nearest_clearing(spot: Vector) -> Vector {
   nearest
 }
 
-// No house has eaves lower than this.
-pub const lowest_eaves = 6.6
-
-// True only if the whole of a ball is out of sight behind a block of houses.
-pub fn is_hidden(eye: Vector, center: Vector, radius: F64) -> Bool {
-  headroom = lowest_eaves - radius - eye.z
-  if headroom <= 0.0 { return false }
-
-  // Only the stretch of the line of sight that's below the eaves can be blocked.
-  low_end = eye + (center - eye) * (headroom / max(center.z - eye.z, headroom))
-  house_blocks.any(block => block.is_crossed(eye, low_end, -radius - 0.01))
-}
-
 fn micrometers(meters: F64) -> spacetime.Coordinate {
   (meters * F64(million)).round().to_int_clamped(-500 * million, 500 * million)
 }
@@ -163,15 +142,3 @@ expect not is_open_at(Vector(0.0, 173.0))
 expect not is_open_at(fountain.middle())
 expect nearest_clearing(Vector(10.0, 30.2)) == Vector(3.0, 30.0)
 expect nearest_clearing(Vector(90.0, -50.0)) == Vector(47.0, -3.0)
-expect is_in_plain_view(Vector(0.0, 0.0), Vector(0.0, 168.0))
-expect is_in_plain_view(Vector(0.0, 50.0), Vector(20.0, 80.0))
-expect not is_in_plain_view(Vector(0.0, 30.0), Vector(20.0, 80.0))
-expect not is_in_plain_view(Vector(0.0, 30.0), Vector(44.0, 30.0))
-
-test "a ball is hidden behind a block, unless it peeks over or round it" {
-  eye = Vector(0.0, 30.0, 1.7)
-  expect is_hidden(eye, Vector(44.0, 30.0, 4.0), 1.0)
-  expect not is_hidden(eye, Vector(44.0, 30.0, 40.0), 1.0)
-  expect not is_hidden(eye, Vector(12.0, 78.0, 4.0), 1.0)
-  expect not is_hidden(eye, Vector(6.0, 40.0, 4.0), 1.0)
-}
