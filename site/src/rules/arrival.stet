@@ -1,25 +1,60 @@
-// Where she's brought to rest once she has earned a sight.
+// How she's brought to rest once she has earned a sight. Its light is already on its way, so she
+// brakes hard, goes on only to a better place that's ahead, and then turns to face it.
 import ./errands { Errand }
-import ./guide { Ending, Guide }
+import ./guide { Guide, turn_to_face }
 import ./town
 import ./vector { Vector }
 import ./walker { Controls, Pace, Walker }
 
-// She goes on to a better place to watch from, if there's one ahead of where she could stop.
-// Otherwise she just pulls up, and turns to the sight.
-pub fn guide_to_sight(errand: Errand, visitor: Walker, cruise: Pace) -> Guide {
-  (halted, ending) = (pulled_up(visitor), Ending.watch(errand.sight()))
-  if is_viewpoint_on_the_way(errand, visitor, halted) {
-    return Guide(errand.viewpoint(), cruise, ending)
+// Nothing steers her to the spot where she halts. That's only for the map to show.
+type Plan = halt(spot: Vector) | go_on(Guide)
+
+pub type Arrival { sight: Vector, plan: Plan }
+
+// If she goes on, it's at no more than `cruise`.
+pub fn Arrival.new(errand: Errand, visitor: Walker, cruise: Pace) -> Arrival {
+  halted = once_halted(visitor)
+  better_place = if is_viewpoint_on_the_way(errand, visitor, halted) {
+    errand.viewpoint()
+  } else {
+    spot_with_room(errand, halted)
   }
 
-  spot = spot_with_room(errand, halted) else return Guide(halted.spot(), 0, ending)
-  Guide(spot, cruise, ending)
+  plan = match better_place {
+    some(spot) => Plan.go_on(Guide(spot, cruise, :stop))
+    none => Plan.halt(halted.spot())
+  }
+
+  Arrival { sight: errand.sight(), plan }
 }
 
-fn pulled_up(visitor: Walker) -> Walker {
+pub fn Arrival.destination(self) -> Vector {
+  match @plan {
+    :halt(spot) => spot
+    :go_on(guide) => guide.destination
+  }
+}
+
+pub fn Arrival.controls(self, visitor: Walker) -> Controls {
+  if @plan is :go_on(guide) and not guide.is_close(visitor) {
+    return Controls { ..guide.controls(visitor), braking: :hard }
+  }
+
+  // Turning to the sight while she's still going fast could run her into it.
+  if visitor.pace > 0 { return hard_stop }
+  Controls { turn: turn_to_face(@sight, visitor) }
+}
+
+pub fn Arrival.is_over(self, visitor: Walker) -> Bool {
+  if @plan is :go_on(guide) and not guide.is_close(visitor) { return false }
+  visitor.pace == 0 and turn_to_face(@sight, visitor) == 0
+}
+
+const hard_stop = Controls { pace: 0, braking: :hard }
+
+fn once_halted(visitor: Walker) -> Walker {
   var halted = visitor
-  while halted.pace > 0 { halted.step(Controls { is_pulling_up: true }) }
+  while halted.pace > 0 { halted.step(hard_stop) }
   halted
 }
 

@@ -7,8 +7,7 @@ import ./walker { Controls, Pace, Turn, Walker, turn_by }
 data Waypoint { spot: Vector, to_go: F64 }
 
 // What she does at the destination: go by at full pace, stop, or stop and turn to look at a spot.
-// To watch a spot is to face it with no time to lose, so she pulls up sharply.
-pub type Ending = pass | stop | face(Vector) | watch(Vector)
+pub type Ending = pass | stop | face(Vector)
 
 pub type Guide {
   pub readonly destination: Vector,
@@ -62,13 +61,16 @@ pub fn Guide.has_arrived(self, visitor: Walker) -> Bool {
   visitor.pace == 0 and @is_close(visitor) and @last_turn(visitor) == 0
 }
 
-// With no pace to go at, wherever she stops will do.
-fn Guide.is_close(self, visitor: Walker) -> Bool {
-  @cruise == 0 or (@destination - visitor.spot()).length() < 1.0
+pub fn Guide.is_close(self, visitor: Walker) -> Bool {
+  (@destination - visitor.spot()).length() < 1.0
 }
 
 fn Guide.last_turn(self, visitor: Walker) -> Turn {
-  (:face(spot) | :watch(spot)) = @ending else return 0
+  if @ending is :face(spot) { turn_to_face(spot, visitor) } else { 0 }
+}
+
+// One tick's turn toward a spot, which is 0 once she faces it.
+pub fn turn_to_face(spot: Vector, visitor: Walker) -> Turn {
   error = error_toward(spot, visitor)
   if error.abs() < 0.01 { 0 } else { ease_into(error / 2.0) }
 }
@@ -80,13 +82,9 @@ fn error_toward(spot: Vector, visitor: Walker) -> F64 {
 fn ease_into(angle: F64) -> Turn { turn_by(angle.clamp(-0.35, 0.35) / 25.0) }
 
 pub fn Guide.controls(self, visitor: Walker) -> Controls {
-  (spot, is_pulling_up) = (visitor.spot(), @ending is :watch(_))
-  if @ending != :pass and @is_close(visitor) {
-    // Turning to the sight while she's still going fast could run her into it.
-    turn = if is_pulling_up and visitor.pace > 0 { 0 } else { @last_turn(visitor) }
-    return Controls { turn, is_pulling_up }
-  }
+  if @ending != :pass and @is_close(visitor) { return Controls { turn: @last_turn(visitor) } }
 
+  spot = visitor.spot()
   aim = best_from(spot, @waypoints, wide_berth)
     else best_from(spot, @waypoints, narrow_berth)
     else return Controls {}
@@ -96,5 +94,5 @@ pub fn Guide.controls(self, visitor: Walker) -> Controls {
   pace = min(@cruise, walker.pace_to_brake_from(pace_there, (aim.spot - spot).length() - 0.8))
 
   // She slows down for as long as she's facing the wrong way.
-  Controls { pace: if error.abs() > 0.7 { 0 } else { pace }, turn: ease_into(error), is_pulling_up }
+  Controls { pace: if error.abs() > 0.7 { 0 } else { pace }, turn: ease_into(error) }
 }

@@ -1,5 +1,5 @@
 // The visitor's walk, and who's steering it.
-import ./arrival { guide_to_sight }
+import ./arrival { Arrival }
 import ./errands { Errand, Run, is_at }
 import ./eye { Eye, Pose }
 import ./guide { Ending, Guide }
@@ -15,7 +15,7 @@ pub type Throttle = faster | steady | slower
 // What she's doing with the controls during one tick.
 pub data Input { throttle: Throttle = :steady, turn: Turn = 0 }
 
-type Pilot = herself | guide(Guide) | route(controls: List<Controls>, next: Size)
+type Pilot = herself | guide(Guide) | arrival(Arrival) | route(controls: List<Controls>, next: Size)
 
 pub data Beginning { errand: Errand, town_time: Int }
 
@@ -88,10 +88,13 @@ pub fn Outing.eye(self) -> Eye {
   Eye(Pose.of(@walker, glance: @glance))
 }
 
-// Where the guide is taking her.
+// Where she's being taken.
 pub fn Outing.destination(self) -> Vector? {
-  :guide(guide) = @pilot else return none
-  guide.destination
+  match @pilot {
+    :guide(guide) => guide.destination
+    :arrival(arrival) => arrival.destination()
+    :herself | :route(_, _) => none
+  }
 }
 
 pub fn Outing.set_pace(edit self, pace: Pace) {
@@ -264,6 +267,7 @@ pub fn Outing.tick(edit self, input: Input) {
   }
 
   if @pilot is :guide(guide) and guide.has_arrived(@walker) { @pilot = :herself }
+  if @pilot is :arrival(arrival) and arrival.is_over(@walker) { @pilot = :herself }
   if was_on_errand and not @is_on_errand() { @end_errand() }
 }
 
@@ -296,12 +300,13 @@ fn Outing.end_errand(edit self) {
     best = min(best, run.watch_taken())
   }
 
-  @pilot = :guide(guide_to_sight(errand, @walker, guided_pace))
+  @pilot = :arrival(Arrival(errand, @walker, guided_pace))
   @is_looking_back = false
 }
 
 fn Outing.controls(self, input: Input) -> Controls {
   if @pilot is :guide(guide) { return guide.controls(@walker) }
+  if @pilot is :arrival(arrival) { return arrival.controls(@walker) }
   if @pilot is :route(controls, next) { return controls[next] }
   pace = match input.throttle {
     :faster => top_pace

@@ -15,14 +15,17 @@ pub const sharpest_turn = 1_000
 pub type Heading = Int where 0 <= it < full_turn
 pub type Turn = Int where -sharpest_turn <= it <= sharpest_turn
 
-// What she's asked to do for one tick. If `is_pulling_up`, she slows to that pace as sharply as she
-// does for a wall.
-pub data Controls { pace: Pace = 0, turn: Turn = 0, is_pulling_up: Bool = false }
-
-// How much her pace can change in a tick.
+// How much her pace can rise in a tick, and how much it can fall. She only brakes hard for a wall,
+// or for a sight that she has just earned.
 const speeding_up = 24
-const slowing_down = 60
-const pulling_up = 200
+
+pub table Braking | per_tick: Pace {
+  gentle          | 60
+  hard            | 200
+}
+
+// What she's asked to do for one tick.
+pub data Controls { pace: Pace = 0, turn: Turn = 0, braking: Braking = :gentle }
 
 pub const eye_height = 1_700_000
 
@@ -62,18 +65,15 @@ pub fn Walker.step(edit self, controls: Controls) {
   claim @watch == old @watch + tick and @town_time >= old @town_time + tick
   claim (@town_time == old @town_time + tick) == (@eye == old @eye)
 
-  heading = (@heading + controls.turn).floor_mod(full_turn)
-  safe = avoid_walls(@spot(), heading, approach(@pace, controls.pace))
-  braked = max(controls.pace, @pace - pulling_up)
-  pace = if controls.is_pulling_up { min(safe.pace, braked) } else { safe.pace }
-  wanted = stride_for(safe.heading, pace)
+  course = @next_course(controls)
+  wanted = stride_for(course.heading, course.pace)
   is_free = town.is_open(@eye.x + wanted.east, @eye.y + wanted.north)
   stride = if is_free { wanted } else { Stride {} }
 
   self = Walker {
     eye: Point { ..@eye, x: @eye.x + stride.east, y: @eye.y + stride.north },
-    heading: safe.heading,
-    pace: if is_free { pace } else { 0 },
+    heading: course.heading,
+    pace: if is_free { course.pace } else { 0 },
     stride,
     watch: @watch + tick,
     town_time: @town_time + stride.town_time(),
@@ -96,15 +96,11 @@ pub fn rapidity(pace: Pace) -> F64 { F64(pace) / 10_000.0 }
 // four.
 pub fn ground_covered(pace: Pace) -> F64 { F64(light_speed) * rapidity(pace).sinh() }
 
-// The fastest pace from which she can slow down to `pace` within `meters`.
+// The fastest pace from which she can brake gently to `pace` within `meters`.
 pub fn pace_to_brake_from(pace: Pace, meters: F64) -> Pace {
-  braking = rapidity(slowing_down) * F64(million / tick)
+  braking = rapidity(Braking.gentle.per_tick) * F64(million / tick)
   gamma = rapidity(pace).cosh() + max(meters, 0.0) * braking / F64(light_speed)
   (gamma.acosh() * 10_000.0).to_int_clamped(0, top_pace)
-}
-
-fn approach(pace: Pace, wanted: Pace) -> Pace {
-  if wanted > pace { min(wanted, pace + speeding_up) } else { max(wanted, pace - slowing_down) }
 }
 
 pub fn stride_for(heading: Heading, pace: Pace) -> Stride {
@@ -118,6 +114,19 @@ fn reach(micrometers: F64) -> Reach {
 
 data Course { heading: Heading, pace: Pace }
 
+// She takes the pace that the controls give or the one that the walls allow, whichever is slower.
+// The walls are judged as if she braked gently, so that she never brakes hard twice in one tick.
+fn Walker.next_course(self, controls: Controls) -> Course {
+  heading = (@heading + controls.turn).floor_mod(full_turn)
+  safe = avoid_walls(@spot(), heading, approach(@pace, controls.pace, :gentle))
+  Course { ..safe, pace: min(safe.pace, approach(@pace, controls.pace, controls.braking)) }
+}
+
+// Her pace after one tick of making for the one that's wanted.
+fn approach(pace: Pace, wanted: Pace, braking: Braking) -> Pace {
+  wanted.clamp(pace - braking.per_tick, pace + speeding_up)
+}
+
 // She looks a moment ahead. She veers along a wall that she would graze, and pulls up for one
 // that's in her way, so that the view doesn't snap from full speed to rest.
 fn avoid_walls(spot: Vector, heading: Heading, pace: Pace) -> Course {
@@ -130,7 +139,7 @@ fn avoid_walls(spot: Vector, heading: Heading, pace: Pace) -> Course {
   // Every wall runs north or east.
   along_wall = (bearing / (pi / 2.0)).round() * (pi / 2.0)
   if not town.is_open_at(spot + Vector.toward(along_wall) * distance) {
-    return Course { heading, pace: max(0, pace - pulling_up) }
+    return Course { heading, pace: approach(pace, 0, :hard) }
   }
 
   veer = turn_by(turn_between(bearing, along_wall))

@@ -29,7 +29,7 @@ test "she pulls up smoothly for the wall at the end of the street" {
   for _ in 0..4_000 {
     before = walker.pace
     walker.step(Controls { pace: top_pace })
-    expect before - walker.pace <= pulling_up
+    expect before - walker.pace <= Braking.hard.per_tick
   }
 
   expect walker.pace == 0 and 172.0 < walker.spot().y < 172.5
