@@ -1,6 +1,7 @@
 // The logbook that this browser keeps, and the watch for things to put in it.
 import storage
 import widgets/toasts
+import ./rules/beginnings
 import ./rules/errands { Errand }
 import ./rules/eye { Pose }
 import ./rules/lens { Lens }
@@ -24,7 +25,9 @@ pub live is_unreadable = @slot.is_unreadable and not @has_erased
 var spotter = Spotter()
 
 // The sights that weren't in the logbook when she earned them, and so weren't standing until then.
-pub var new_sights = Set<Errand>()
+var new_sights = Set<Errand>()
+
+pub live old_sights = beginnings.old_sights(@book, @new_sights)
 
 // A find that this walk made, and what her watch said then.
 pub data Mark { find: Find, watch: Int }

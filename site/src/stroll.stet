@@ -15,7 +15,7 @@ pub var journey = Journey()
 pub live is_paused = @journey.is_paused()
 
 // The views draw this. It's the present, unless she has paused and picked an earlier moment.
-pub live shown = @journey.shown(journal.book, journal.new_sights)
+pub live shown = @journey.shown(journal.old_sights)
 
 // It never changes, but as a constant it would be built into the page, and make that far larger.
 pub var scenery = Scenery()
@@ -53,7 +53,7 @@ pub fn advance(milliseconds: F64) {
   while @spare_time >= tick {
     @spare_time -= tick
     was_on_errand = @journey.outing.is_on_errand()
-    @journey.tick(input.next(), journal.book, journal.new_sights)
+    @journey.tick(input.next(), journal.old_sights)
     if was_on_errand and @journey.outing.run?.outcome == :arrived { finish() }
   }
 

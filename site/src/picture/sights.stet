@@ -12,6 +12,10 @@ pub fn all(begun: Map<Errand, F64>, eye: Eye) -> List<Prop> {
   for errand, time in begun {
     spot = errand.sight()
     age = eye.time_seen(spot) - time
+
+    // No sight has a shape for a negative age. beginnings.stet has already held the street's sights
+    // back for their light, but in whole microseconds, so this sum may still round to just under 0.
+    // And the logbook's pictures don't go through it at all.
     if age < 0.0 { continue }
     parts = match errand {
       :moonflower => moonflowers(spot.on_ground(), age)

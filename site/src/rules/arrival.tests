@@ -1,3 +1,4 @@
+import ./beginnings { seen_on }
 import ./lens { Lens }
 import ./outing { Input, Outing, at_doorstep, offer_to, pass, run_herself }
 import ./spacetime { million }
@@ -22,7 +23,7 @@ fn expect_to_watch(edit outing: Outing, errand: Errand) {
     expect turned.to_degrees() < 300.0 and now.watch - arrival.watch < 6 * million
 
     is_facing_it = outing.eye().forward.dot((errand.sight().on_ground() - now.spot()).unit()) > 0.8
-    has_begun = outing.beginning_seen(errand, false) == arrival.town_time
+    has_begun = seen_on(outing, errand, false) == arrival.town_time
     if has_begun and (now.pace > 0 or not is_facing_it) { missed += now.watch - before.watch }
   }
 

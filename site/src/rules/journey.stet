@@ -1,7 +1,6 @@
 // Her outing, the last two minutes of it, and the pause in which she can go back over those.
 import ./errands { Errand }
 import ./guide { Ending }
-import ./logbook { Logbook }
 import ./offers { Offer }
 import ./outing { Input, Outing }
 import ./snapshot { Snapshot }
@@ -108,17 +107,17 @@ pub fn Journey.play(edit self, time: Size) {
   @study = Study { ..study, ticks_ago, is_playing: ticks_ago > 0, spare_time: played % slow_tick }
 }
 
-// The moment that the page shows. `book` and `new_sights` are as for `Outing.sights_in_town`.
-pub fn Journey.shown(self, book: Logbook, new_sights: Set<Errand>) -> Snapshot {
+// The moment that the page shows.
+pub fn Journey.shown(self, old_sights: Set<Errand>) -> Snapshot {
   claim result.walker.watch == @outing.walker.watch - @ticks_ago() * tick
   claim if @ticks_ago() == 0 {
-    identical(result, Snapshot.of(@outing, book, new_sights))
+    identical(result, Snapshot.of(@outing, old_sights))
   } else {
     any i in 0..@past.size { identical(result, @past[i]) }
   }
 
   ago = @ticks_ago()
-  if ago == 0 { Snapshot.of(@outing, book, new_sights) } else { @past[@past.size - ago] }
+  if ago == 0 { Snapshot.of(@outing, old_sights) } else { @past[@past.size - ago] }
 }
 
 pub fn Journey.walker_at(self, ticks_ago: Size) -> Walker {
@@ -128,7 +127,7 @@ pub fn Journey.walker_at(self, ticks_ago: Size) -> Walker {
   if ticks_ago == 0 { @outing.walker } else { @past[@past.size - ticks_ago].walker }
 }
 
-pub fn Journey.tick(edit self, input: Input, book: Logbook, new_sights: Set<Errand>) {
+pub fn Journey.tick(edit self, input: Input, old_sights: Set<Errand>) {
   claim if old @is_paused() {
     identical(self, old self)
   } else {
@@ -138,12 +137,12 @@ pub fn Journey.tick(edit self, input: Input, book: Logbook, new_sights: Set<Erra
   // The moment that she leaves is kept just as it was, and so are those before it.
   claim if not old @is_paused() {
     dropped = old @past.size + 1 - @past.size
-    identical(@past[@past.size - 1], Snapshot.of(old @outing, book, new_sights))
+    identical(@past[@past.size - 1], Snapshot.of(old @outing, old_sights))
       and every i in 0..@past.size - 1 { identical(@past[i], (old @past)[i + dropped]) }
   }
 
   if @is_paused() { return }
-  keep(edit @past, Snapshot.of(@outing, book, new_sights))
+  keep(edit @past, Snapshot.of(@outing, old_sights))
   @outing.tick(input)
 }
 

@@ -1,11 +1,8 @@
-import ./eye { Pose }
-import ./logbook { Entry }
-
 pub fn live_for(edit journey: Journey, ticks: Int, input: Input = Input {}) {
-  for _ in 0..ticks { journey.tick(input, Logbook(), Set()) }
+  for _ in 0..ticks { journey.tick(input, Set()) }
 }
 
-fn watch_shown(journey: Journey) -> Int { journey.shown(Logbook(), Set()).walker.watch }
+fn watch_shown(journey: Journey) -> Int { journey.shown(Set()).walker.watch }
 
 test "the timeline is the whole visit until that's 120 seconds long, and then the last 120" {
   set_time_limit(120s)
@@ -22,14 +19,14 @@ test "the timeline is the whole visit until that's 120 seconds long, and then th
 }
 
 test "a replay has the sights that she saw then, whatever another tab has done since" {
-  var earned = Logbook(), journey = Journey()
-  earned.add(Entry { find: :sight(:ice), pose: Pose.of(Walker()) })
-  for book in [Logbook(), earned] { journey.tick(Input {}, book, Set()) }
+  var journey = Journey()
+  earned = Set.of([Errand.ice])
+  for old_sights in [Set<Errand>(), earned] { journey.tick(Input {}, old_sights) }
   journey.pause()
   journey.pick(2)
-  expect journey.shown(earned, Set()).sights.is_empty()
+  expect journey.shown(earned).sights.is_empty()
   journey.pick(1)
-  expect journey.shown(Logbook(), Set()).sights.keys() == [:ice]
+  expect journey.shown(Set()).sights.keys() == [:ice]
 }
 
 type Deed =
@@ -99,7 +96,7 @@ test "whatever she does in and out of pauses, she walks and replays as a plain f
   expect journey.ticks_kept() == model.film.size
   for i, was in model.film + [model.now] {
     journey.pick(model.film.size - i)
-    shown = journey.shown(Logbook(), Set())
+    shown = journey.shown(Set())
     expect shown.walker == was.walker and shown.pose == was.eye().pose
     expect shown.pace == was.pace and shown.is_looking_back == was.is_looking_back
     expect shown.run == was.run and shown.is_demonstration == was.is_demonstration

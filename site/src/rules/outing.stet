@@ -1,11 +1,11 @@
 // The visitor's walk, and who's steering it.
 import ./arrival { Arrival }
+import ./beginnings { Beginning }
 import ./errands { Errand, Run, is_at }
 import ./eye { Eye, Pose }
 import ./guide { Ending, Guide }
-import ./logbook { Logbook }
 import ./offers { Offer, leads_in_time }
-import ./spacetime { light_covers, light_speed, million, moment_seen, square, squared_distance }
+import ./spacetime { light_speed, million, square, squared_distance }
 import ./town
 import ./vector { Vector }
 import ./walker { Controls, Pace, Turn, Walker, is_one_step, top_pace }
@@ -16,11 +16,6 @@ pub type Throttle = faster | steady | slower
 pub data Input { throttle: Throttle = :steady, turn: Turn = 0 }
 
 type Pilot = herself | guide(Guide) | arrival(Arrival) | route(controls: List<Controls>, next: Size)
-
-pub data Beginning { errand: Errand, town_time: Int }
-
-// The town time at which a sight from an earlier visit began.
-const long_ago = -600 * million
 
 const guided_pace = 16_000
 const half_turn = walker.full_turn / 2
@@ -166,52 +161,6 @@ pub fn Outing.sight_earned(self) -> Errand? {
 pub fn Outing.is_new_best(self) -> Bool {
   run = @run else return false
   @sight_earned() is not none and @earlier_best is some(best) and run.watch_taken() < best
-}
-
-// The town time at which an errand's sight began, as she sees it now. `is_old` says that it was
-// already standing before she had earned it in this visit.
-pub fn Outing.beginning_seen(self, errand: Errand, is_old: Bool) -> Int? {
-  // She never sees a beginning before its light has reached her.
-  claim if result is some(town_time) {
-    (is_old and town_time == long_ago)
-      or (@sights_begun.has(Beginning { errand, town_time }) and @has_light_from(errand, town_time))
-  }
-
-  // She sees the latest whose light has, and until there's one, an old sight goes on as it was.
-  claim every begun in @sights_begun {
-    if begun.errand == errand and @has_light_from(errand, begun.town_time) {
-      result is some(town_time) and town_time >= begun.town_time
-    }
-  }
-
-  claim if is_old { result is not none }
-
-  seen = moment_seen(town.point_at(errand.sight()), @walker.eye, @walker.town_time)
-  latest = @sights_begun
-    .filter(begun => begun.errand == errand and begun.town_time <= seen)
-    .max_by(begun => begun.town_time)
-  if latest is some(begun) { begun.town_time } else if is_old { long_ago } else { none }
-}
-
-spec fn Outing.has_light_from(self, errand: Errand, town_time: Int) -> Bool {
-  light_covers(town.point_at(errand.sight()), @walker.eye, @walker.town_time - town_time)
-}
-
-// When each sight that she can see began, in seconds. Those in the logbook are old, apart from the
-// `new_sights`, which this visit put there.
-pub fn Outing.sights_in_town(self, book: Logbook, new_sights: Set<Errand>) -> Map<Errand, F64> {
-  claim every errand: Errand {
-    seen = @beginning_seen(errand, book.has(:sight(errand)) and not new_sights.has(errand))
-    identical(result.get(errand), seen.map(time => F64(time) / F64(million)))
-  }
-
-  var begun = Map<Errand, F64>()
-  for errand in Errand.all {
-    is_old = book.has(:sight(errand)) and not new_sights.has(errand)
-    if @beginning_seen(errand, is_old) is some(time) { begun[errand] = F64(time) / F64(million) }
-  }
-
-  begun
 }
 
 pub fn Outing.tick(edit self, input: Input) {

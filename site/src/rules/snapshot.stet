@@ -1,7 +1,7 @@
 // One moment of her walk, with all that the page shows of it.
+import ./beginnings { sights_seen }
 import ./errands { Errand, Run }
 import ./eye { Eye, Pose }
-import ./logbook { Logbook }
 import ./outing { Outing }
 import ./spacetime { Stride }
 import ./vector { Vector }
@@ -23,11 +23,12 @@ pub type Snapshot {
   claim @pose.point == @walker.eye and @pose.town_time == @walker.town_time
   claim @pose.stride == @walker.stride
 
-pub fn Snapshot.of(walk: Outing, book: Logbook, new_sights: Set<Errand>) -> Snapshot {
+// `old_sights` are those that stood before she had earned them in this visit.
+pub fn Snapshot.of(walk: Outing, old_sights: Set<Errand>) -> Snapshot {
   claim result.walker == walk.walker and result.pose == walk.eye().pose
   claim result.run == walk.run and result.is_demonstration == walk.is_demonstration
   claim result.is_new_best == walk.is_new_best()
-  claim identical(result.sights, walk.sights_in_town(book, new_sights))
+  claim identical(result.sights, sights_seen(walk.sights_begun, walk.walker, old_sights))
 
   Snapshot {
     walker: walk.walker,
@@ -38,7 +39,7 @@ pub fn Snapshot.of(walk: Outing, book: Logbook, new_sights: Set<Errand>) -> Snap
     run: walk.run,
     is_demonstration: walk.is_demonstration,
     is_new_best: walk.is_new_best(),
-    sights: walk.sights_in_town(book, new_sights),
+    sights: sights_seen(walk.sights_begun, walk.walker, old_sights),
   }
 }
 
