@@ -1,5 +1,5 @@
 // The keys that are held down, and the pointer that drags the view round.
-import ./rules/outing { Input }
+import ./rules/pilot { Input }
 import ./rules/walker { sharpest_turn }
 
 type Motion = faster | slower | left | right

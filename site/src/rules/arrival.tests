@@ -1,6 +1,7 @@
 import ./beginnings { seen_on }
 import ./lens { Lens }
-import ./outing { Input, Outing, at_doorstep, offer_to, pass, run_herself }
+import ./outing { Outing, at_doorstep, offer_to, pass, run_herself }
+import ./pilot { Input }
 import ./spacetime { million }
 import ./walker { Heading, Turn, top_pace }
 

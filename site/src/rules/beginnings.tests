@@ -1,7 +1,8 @@
 import ./errands { Outcome }
 import ./eye { Pose }
 import ./logbook { Entry }
-import ./outing { Input, Outing, at_doorstep, offer_to, pass, run_herself }
+import ./outing { Outing, at_doorstep, offer_to, pass, run_herself }
+import ./pilot { Input }
 
 test "a sight in the logbook is old, unless this visit put it there" {
   var book = Logbook()

@@ -1,5 +1,5 @@
 import ./journey { live_for }
-import ./outing { Input }
+import ./pilot { Input }
 
 test "after a sprint, the three lines are drawn to one scale" {
   var walk = Journey()

@@ -1,5 +1,6 @@
 import ./eye { eye_at }
-import ./outing { Input, Outing, pass }
+import ./outing { Outing, pass }
+import ./pilot { Input }
 import ./spacetime { Stride }
 import ./walker
 

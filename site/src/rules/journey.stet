@@ -2,7 +2,8 @@
 import ./errands { Errand }
 import ./guide { Ending }
 import ./offers { Offer }
-import ./outing { Input, Outing }
+import ./outing { Outing }
+import ./pilot { Input }
 import ./snapshot { Snapshot }
 import ./spacetime { million, tick }
 import ./vector { Vector }

@@ -1,21 +1,16 @@
-// The visitor's walk, and who's steering it.
+// The visitor's walk, a tick at a time: the run that she's on, and what her runs have earned her.
+// pilot.stet does the steering, and beginnings.stet says when she sees what she has earned.
 import ./arrival { Arrival }
 import ./beginnings { Beginning }
 import ./errands { Errand, Run, is_at }
 import ./eye { Eye, Pose }
 import ./guide { Ending, Guide }
 import ./offers { Offer, leads_in_time }
+import ./pilot { Input, Pilot }
 import ./spacetime { light_speed, million, square, squared_distance }
 import ./town
 import ./vector { Vector }
-import ./walker { Controls, Pace, Turn, Walker, is_one_step, top_pace }
-
-pub type Throttle = faster | steady | slower
-
-// What she's doing with the controls during one tick.
-pub data Input { throttle: Throttle = :steady, turn: Turn = 0 }
-
-type Pilot = herself | guide(Guide) | arrival(Arrival) | route(controls: List<Controls>, next: Size)
+import ./walker { Pace, Walker, is_one_step }
 
 const guided_pace = 16_000
 const half_turn = walker.full_turn / 2
@@ -27,7 +22,10 @@ pub type Outing {
   pub readonly walker: Walker = Walker(),
   // She keeps to this pace until it's changed.
   pub readonly pace: Pace = 0,
+  pilot: Pilot = :herself,
   pub readonly is_looking_back: Bool = false,
+  // How far her head has turned so far.
+  glance: Int = 0,
   // The errand that she's on, or has just finished.
   pub readonly run: Run? = none,
   pub readonly is_demonstration: Bool = false,
@@ -37,15 +35,15 @@ pub type Outing {
   pub readonly bests: Map<Errand, Int> = Map(),
   // Her best on the run's errand, as it was when she set off.
   earlier_best: Int? = none,
-  glance: Int = 0,
-  pilot: Pilot = :herself,
 }
   // Nothing but a tick changes her place, her speed or either clock.
   claim every pub method except [tick] { @walker == old @walker }
+
   // A run that's under way has been judged up to her latest step.
   claim if @run is some(run) and run.outcome == :under_way { run.latest == @walker }
   // Only a tick moves a run on, and only an offer begins one.
   claim every pub method except [tick, accept] { @run is none or @run == old @run }
+
   // A run that the checked route steers is marked as a demonstration from start to finish.
   claim (@pilot is :route(_, _)) == (@is_demonstration and @run?.outcome == :under_way)
   claim every pub method except [accept] { @is_demonstration == old @is_demonstration }
@@ -54,8 +52,10 @@ pub type Outing {
     next < route.size and leads_in_time(run, route[next..])
   }
   claim if @is_demonstration and @run is some(run) { run.outcome is :under_way | :arrived }
+
   // Only a tick begins a sight.
   claim every pub method except [tick] { identical(@sights_begun, old @sights_begun) }
+
   // Only a tick sets a best, and nothing loses one or makes it worse.
   claim every pub method except [tick] { identical(@bests, old @bests) }
   claim every pub method {
@@ -83,14 +83,7 @@ pub fn Outing.eye(self) -> Eye {
   Eye(Pose.of(@walker, glance: @glance))
 }
 
-// Where she's being taken.
-pub fn Outing.destination(self) -> Vector? {
-  match @pilot {
-    :guide(guide) => guide.destination
-    :arrival(arrival) => arrival.destination()
-    :herself | :route(_, _) => none
-  }
-}
+pub fn Outing.destination(self) -> Vector? { @pilot.destination() }
 
 pub fn Outing.set_pace(edit self, pace: Pace) {
   @hand_to(:herself)
@@ -215,8 +208,7 @@ pub fn Outing.tick(edit self, input: Input) {
     @pace = @walker.pace
   }
 
-  if @pilot is :guide(guide) and guide.has_arrived(@walker) { @pilot = :herself }
-  if @pilot is :arrival(arrival) and arrival.is_over(@walker) { @pilot = :herself }
+  if @pilot.is_done(@walker) { @pilot = :herself }
   if was_on_errand and not @is_on_errand() { @end_errand() }
 }
 
@@ -227,7 +219,7 @@ fn Outing.take_step(edit self, input: Input) {
   claim identical(@bests, old @bests) and @earlier_best == old @earlier_best
 
   spec before = self
-  @walker.step(@controls(input))
+  @walker.step(@pilot.controls(@walker, input, @pace))
   if edit @run is some(run) { run.observe(@walker) }
   prove if before.pilot is :route(route, next) and before.run is some(run) {
     run.after(route[next]) == @run
@@ -251,17 +243,4 @@ fn Outing.end_errand(edit self) {
 
   @pilot = :arrival(Arrival(errand, @walker, guided_pace))
   @is_looking_back = false
-}
-
-fn Outing.controls(self, input: Input) -> Controls {
-  if @pilot is :guide(guide) { return guide.controls(@walker) }
-  if @pilot is :arrival(arrival) { return arrival.controls(@walker) }
-  if @pilot is :route(controls, next) { return controls[next] }
-  pace = match input.throttle {
-    :faster => top_pace
-    :steady => @pace
-    :slower => 0
-  }
-
-  Controls { pace, turn: input.turn }
 }

@@ -1,4 +1,6 @@
 import ./errands { Outcome }
+import ./pilot { Throttle }
+import ./walker { top_pace }
 
 pub fn pass(edit outing: Outing, seconds: Int, input: Input = Input {}) {
   for _ in 0..seconds * 250 { outing.tick(input) }

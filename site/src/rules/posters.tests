@@ -1,5 +1,6 @@
 import ./eye { eye_at }
 import ./outing
+import ./pilot
 import ./spacetime { Stride }
 
 // Whether she can read the poster at some point as she goes north past it at a steady speed.
@@ -121,7 +122,7 @@ test "from where the logbook walks her, a poster is read all through its range, 
       var stroll = copy ready, windows = lens.windows.list()
       stroll.set_pace(((F64(percent) / 100.0).atanh() * 10_000.0).to_int_clamped(0, 26_500))
       for _ in 0..10_000 {
-        stroll.tick(outing.Input {})
+        stroll.tick(pilot.Input {})
 
         // It doesn't count if she reads it while she's still getting up to speed.
         if stroll.walker.pace != stroll.pace { continue }

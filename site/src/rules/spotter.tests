@@ -1,5 +1,6 @@
 import ./logbook { Entry }
-import ./outing { Input, Outing }
+import ./outing { Outing }
+import ./pilot { Input }
 
 test "on a sprint, effects queue up and are caught two seconds apart on her watch" {
   var stroll = Outing(), spotter = Spotter(), book = Logbook(), catches = List<(Effect, Int)>()
