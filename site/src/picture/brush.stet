@@ -5,10 +5,20 @@ import ../rules/color { Color }
 import ../rules/sight_lines
 import ../rules/vector { Vector, up }
 import ../rules/lens { Dot, Lens }
+import ./blind_spot { BlindSpot }
+import ./outlines { outlines_of }
 import ./shapes { Part }
 import ./sky
 
-pub data Brush { pen: CanvasRenderingContext2D, lens: Lens }
+pub type Brush {
+  pub readonly pen: CanvasRenderingContext2D,
+  pub readonly lens: Lens,
+  blind_spot: BlindSpot,
+}
+
+pub fn Brush.new(pen: CanvasRenderingContext2D, lens: Lens) -> Brush {
+  Brush { pen, lens, blind_spot: BlindSpot(lens.eye) }
+}
 
 // A part that would be under this many pixels from its middle to its edge is left out.
 const smallest_part = 0.6
@@ -54,7 +64,7 @@ fn ribbon(eye: Vector, from: Vector, to: Vector, width: F64) -> List<Vector> {
 }
 
 fn Brush.fill_polygon(self, corners: [Vector], paint: Color, beat: F64) {
-  outlines = @lens.outlines(corners)
+  outlines = outlines_of(@lens, @blind_spot, corners)
   area = @area_of(outlines)
   if area.left >= area.right or area.top >= area.bottom { return }
 
@@ -100,7 +110,7 @@ fn Brush.fill_letter(self, part: Part, glyph: Str, right: Vector, seen: Color) {
   dot = @lens.project(part.center)
   across = @lens.project(part.center + right * step)
   down = @lens.project(part.center - up * step)
-  if dot.scale == 0.0 { return }
+  if dot.is_on_rim() { return }
 
   @pen.save()
   @pen.transform(across.x - dot.x, across.y - dot.y, down.x - dot.x, down.y - dot.y, dot.x, dot.y)

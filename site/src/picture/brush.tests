@@ -20,7 +20,7 @@ fn windings(dots: [Dot], x: F64, y: F64) -> Int {
 
 // Which of some pixels the canvas would fill for a polygon.
 fn filled(lens: Lens, corners: [Vector], pixels: [(F64, F64)]) -> List<Bool> {
-  outlines = lens.outlines(corners)
+  outlines = outlines_of(lens, BlindSpot(lens.eye), corners)
   pixels.map(((x, y)) => outlines.sum(dots => windings(dots, x, y)) != 0)
 }
 

@@ -17,7 +17,7 @@ pub fn paint(canvas: HTMLCanvasElement, lens: Lens, scenery: Scenery, sights: [P
   pen.font = font
   pen.text_align = :center
 
-  brush = Brush { pen, lens }
+  brush = Brush(pen, lens)
   paint_sky(brush)
   for star in scenery.stars { paint_star(brush, star) }
   paint_prop(brush, scenery.distance)
