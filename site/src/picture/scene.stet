@@ -38,24 +38,55 @@ pub fn Scenery.new() -> Scenery {
 pub fn Scenery.in_view(self, lens: Lens, sights: [Prop]) -> List<Frozen<Prop>> {
   var props = @standing + (changing(lens.eye) + sights).map(prop => Frozen.of(prop))
   props.retain(prop => lens.may_show(prop.center, prop.radius))
-  props.sort_by(prop => painting_order(lens.eye.position, prop.center))
+
+  // Props that are equally far keep their order, since it's turned round twice.
+  props.reverse()
+  props.sort_by(prop => remoteness(lens.eye.position, prop.center))
+  props.reverse()
   props
 }
 
-// The walls of the blocks run along these lines.
+// The walls of the blocks run along these lines. A row's run east, and a column's run north.
 const row_edges = Set.of(town.house_blocks.flat_map(block => [block.south, block.north])).keys()
 const column_edges = Set.of(town.house_blocks.flat_map(block => [block.west, block.east])).keys()
 
+// How far back a prop is. The first field that differs decides.
+//
 // A house can hide something that's nearer than its own middle. But nothing that's beyond a line of
 // walls can hide what's this side of it, so those lines count before distance does: first the
 // town's edges, and then the blocks'.
-fn painting_order(eye: Vector, spot: Vector) -> (Int, Int, Int, F64) {
-  (edge, distance) = (town.bounds, (spot - eye).on_ground().length())
-  if lines_between(eye.y, spot.y, [edge.south, edge.north]) > 0 { return (0, 0, 0, -distance) }
-  if lines_between(eye.x, spot.x, [edge.west, edge.east]) > 0 { return (1, 0, 0, -distance) }
+data Remoteness {
+  is_past_north_or_south_edge: Bool = false,
+  is_past_east_or_west_edge: Bool = false,
+  row_edges_crossed: Int = 0,
+  column_edges_crossed: Int = 0,
+  meters: F64,
+}
+
+Remoteness is Ordered
+
+fn remoteness(eye: Vector, spot: Vector) -> Remoteness {
+  (edge, meters) = (town.bounds, (spot - eye).on_ground().length())
+  if lines_between(eye.y, spot.y, [edge.south, edge.north]) > 0 {
+    return Remoteness { is_past_north_or_south_edge: true, meters }
+  }
+
+  if lines_between(eye.x, spot.x, [edge.west, edge.east]) > 0 {
+    return Remoteness { is_past_east_or_west_edge: true, meters }
+  }
+
+  // A column's edge is a wall only among the blocks. In the square and the cross streets it's open
+  // ground, which a tree's crown may reach across, so distance is the better guide there.
   is_among_blocks = town.house_blocks.any(block => F64(block.south) < spot.y < F64(block.north))
-  columns = if is_among_blocks { lines_between(eye.x, spot.x, column_edges) } else { 0 }
-  (2, -lines_between(eye.y, spot.y, row_edges), -columns, -distance)
+  Remoteness {
+    row_edges_crossed: lines_between(eye.y, spot.y, row_edges),
+    column_edges_crossed: if is_among_blocks {
+      lines_between(eye.x, spot.x, column_edges)
+    } else {
+      0
+    },
+    meters,
+  }
 }
 
 fn lines_between(from: F64, to: F64, lines: [Int]) -> Int {
