@@ -1,10 +1,10 @@
-import math { pi }
 import ../rules/eye { Pose, eye_at }
 import ../rules/lens { Lens }
 import ../rules/town
 import ../rules/vector { Vector }
 import ./clock_faces
 import ./houses
+import ./rays { is_behind }
 
 fn letters_at(stride: Int) -> List<Part> {
   prop = banner(:welcome, eye_at(Vector(0.0, 30.0), north: stride))
@@ -16,24 +16,6 @@ test "a poster has letters only while its ink can be seen, and they take the ink
   (slow, fast) = (letters_at(5_000), letters_at(12_000))
   expect slow.size == 15 and slow.all(letter => letter.paint.red > 0.9 and letter.paint.blue < 0.3)
   expect fast.size == 15 and fast.all(letter => letter.paint.blue > 0.9 and letter.paint.red < 0.4)
-}
-
-// Whether a part is a face that the straight line between two points goes through.
-fn is_pierced(part: Part, from: Vector, to: Vector) -> Bool {
-  :face(corners, normal) = part.form else return false
-  (before, after) = (normal.dot(from - corners[0]), normal.dot(to - corners[0]))
-  if before * after >= 0.0 { return false }
-  hit = from + (to - from) * (before / (before - after))
-  if (hit - part.center).length() > part.radius { return false }
-
-  // The outline goes right round a point that's inside it.
-  var winding = 0.0
-  for i, corner in corners {
-    (a, b) = (corner - hit, corners[(i + 1) % corners.size] - hit)
-    winding += normal.dot(a.cross(b)).atan2(a.dot(b))
-  }
-
-  winding.abs() > pi
 }
 
 test "a poster that she faces is noticed exactly when the picture has no building in its way" {
@@ -52,9 +34,7 @@ test "a poster that she faces is noticed exactly when the picture has no buildin
       // Where the line of sight grazes a corner, either answer will do.
       eye = Eye(Pose.standing(spot, poster.center(), 0))
       is_clear = [Vector(-0.2, 0.0), Vector {}, Vector(0.2, 0.0)].map(
-        aside => not walls.any(
-          wall => is_pierced(wall, eye.position + aside, poster.center() + aside)
-        )
+        aside => not is_behind(walls, eye.position + aside, poster.center() + aside)
       )
       is_noticed = posters.in_sight(Lens(eye, 1000.0, 1000.0))?.poster == poster
       if is_noticed { times_noticed += 1 }

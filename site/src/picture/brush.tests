@@ -1,38 +1,12 @@
-import ../rules/eye { Eye, Pose }
-import ../rules/lens { windows }
-import ../rules/town
-import ../rules/walker { Heading, Pace, stride_for }
+import ../rules/vantages { East, North, lens_at, spot_near }
+import ../rules/walker { Heading, Pace }
+import ./rays { meets, windings }
 import ./scene { Scenery }
-
-// How many times an outline goes round a point.
-fn windings(dots: [Dot], x: F64, y: F64) -> Int {
-  var turns = 0
-  for i, to in dots {
-    from = dots[(i + dots.size - 1) % dots.size]
-    if (from.y <= y) == (to.y <= y) { continue }
-    if from.x + (to.x - from.x) * (y - from.y) / (to.y - from.y) > x {
-      turns += if from.y <= y { 1 } else { -1 }
-    }
-  }
-
-  turns
-}
 
 // Which of some pixels the canvas would fill for a polygon.
 fn filled(lens: Lens, corners: [Vector], pixels: [(F64, F64)]) -> List<Bool> {
   outlines = outlines_of(lens, BlindSpot(lens.eye), corners)
   pixels.map(((x, y)) => outlines.sum(dots => windings(dots, x, y)) != 0)
-}
-
-// Whether a ray from the eye meets a polygon, whose corners are given from the eye.
-pub fn meets(ray: Vector, corners: [Vector]) -> Bool {
-  var normal = Vector {}
-  for i, corner in corners { normal += corner.cross(corners[(i + 1) % corners.size]) }
-  if not corners.any(corner => corner.dot(normal) * ray.dot(normal) > 0.0) { return false }
-  across = ray.turned_right().on_ground()
-  along = ray.cross(across)
-  end_on = corners.map(corner => Dot { x: corner.dot(across), y: corner.dot(along), scale: 0.0 })
-  windings(end_on, 0.0, 0.0) != 0
 }
 
 // An outline is made of straight pieces, so it may be out by this many pixels.
@@ -86,27 +60,6 @@ fn mistakes(lens: Lens) -> List<(Vector, F64, F64)> {
   }
 
   found
-}
-
-pub fn lens_at(spot: Vector, heading: Heading, pace: Pace, glance: Heading, window: Int) -> Lens {
-  pose = Pose {
-    point: town.point_at(Vector(spot.x, spot.y, 1.7)),
-    town_time: 0,
-    stride: stride_for(heading, pace),
-    facing: (heading + glance) % walker.full_turn,
-  }
-
-  (width, height) = windows[window % windows.size]
-  Lens(Eye(pose), width, height)
-}
-
-pub type East = Int where -48_000 <= it <= 48_000
-pub type North = Int where -4_000 <= it <= 172_000
-
-// Somewhere that she can stand, given in millimeters.
-pub fn spot_near(x: East, y: North) -> Vector {
-  picked = Vector(F64(x), F64(y)) / 1000.0
-  if town.is_open_at(picked) { picked } else { town.nearest_clearing(picked) }
 }
 
 test "from anywhere, at any speed and looking any way, a shape is filled just where she sees it" (

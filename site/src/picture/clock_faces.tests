@@ -1,9 +1,10 @@
 import ../rules/eye { eye_at }
 import ../rules/lens { Lens }
 import ../rules/town { Plot }
+import ../rules/vantages { East, North, lens_at, spot_near }
 import ../rules/walker { Heading, Pace }
-import ./brush { East, North, lens_at, meets, spot_near }
 import ./houses
+import ./rays { is_behind }
 
 // The seconds that each red hand of a clock points to, for someone who's south of it.
 fn second_hands(prop: Prop, clock: Clock) -> List<Int> {
@@ -33,15 +34,6 @@ test "at half a minute past 7:20, the three hands point to 220, 123 and 180 degr
     hand => hand.center.x.atan2(hand.center.z).to_degrees().floor_mod(360.0).round()
   )
   expect angles == [220.0, 123.0, 180.0]
-}
-
-// Whether one of the faces stands between the eye and a point.
-fn is_behind(parts: [Part], eye: Vector, point: Vector) -> Bool {
-  parts.any(part => {
-    :face(corners, normal) = part.form else return false
-    normal.dot(eye - corners[0]) * normal.dot(point - corners[0]) < -1e-9
-      and meets(point - eye, corners.map(corner => corner - eye))
-  })
 }
 
 // The walls that a plot would have if it were built up to the highest roof.

@@ -1,18 +1,6 @@
+import ../rules/vantages { East, North, lens_at, spot_near }
 import ../rules/walker { Heading }
-import ./brush { East, North, lens_at, meets, spot_near }
-import ./shapes { Part }
-
-// How many meters from the eye a ray meets the front of a face, or a ball.
-fn depth_of(part: Part, eye: Vector, ray: Vector) -> F64? {
-  offset = part.center - eye
-  if offset.cross(ray).length() > part.radius { return none }
-  match part.form {
-    :face(corners, normal) if normal.dot(ray) < 0.0 and meets(ray, corners.map(at => at - eye)) =>
-      (corners[0] - eye).dot(normal) / ray.dot(normal)
-    :ball if offset.dot(ray) > 0.0 => offset.dot(ray)
-    else => none
-  }
-}
+import ./rays { depth_of }
 
 // A tram's ends aren't quite flat as she sees them, so their depth may be out by this many meters.
 const unevenness = 0.2

@@ -2,6 +2,7 @@ import ./eye { eye_at }
 import ./outing { Outing, pass }
 import ./pilot { Input }
 import ./spacetime { Stride }
+import ./vantages { window_shapes }
 import ./walker
 
 fn showing(eye: Eye, lag: Int = 0) -> List<Effect> {
@@ -83,7 +84,7 @@ test "each lookout catches its effect before long, in any window, whether or not
   var missed = List<(Effect, F64, F64)>()
   for effect in Effect.all {
     (spot, target) = effect.lookout() else continue
-    var outing = Outing(), windows = lens.windows.list()
+    var outing = Outing(), windows = window_shapes.list()
     pass(edit outing, seconds_walked, input: Input { throttle: :faster })
     outing.walk_to(spot, ending: :face(target))
     for _ in 0..50 {

@@ -2,11 +2,6 @@ import ./eye { eye_at }
 import ./spacetime { Reach }
 import ./walker { Heading }
 
-// From a narrow phone to the widest of monitors.
-pub const windows = [
-  (320.0, 900.0), (390.0, 800.0), (1000.0, 600.0), (1280.0, 800.0), (844.0, 280.0), (3840.0, 950.0),
-]
-
 // She's at (0, 0), and goes `north` micrometers in each tick.
 pub fn lens_at_origin(north: Reach, facing: Heading = 0) -> Lens {
   Lens(eye_at(Vector {}, north: north, facing: facing), 1000.0, 500.0)

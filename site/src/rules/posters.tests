@@ -2,6 +2,7 @@ import ./eye { eye_at }
 import ./outing
 import ./pilot
 import ./spacetime { Stride }
+import ./vantages { window_shapes }
 
 // Whether she can read the poster at some point as she goes north past it at a steady speed.
 fn is_read(poster: Poster, percent: Int, is_looking_back: Bool) -> Bool {
@@ -119,7 +120,7 @@ test "from where the logbook walks her, a poster is read all through its range, 
     outing.pass(edit ready, 30)
     if not poster.is_infrared() { ready.turn_head() }
     for percent in [slowest, (slowest + fastest) / 2, fastest] {
-      var stroll = copy ready, windows = lens.windows.list()
+      var stroll = copy ready, windows = window_shapes.list()
       stroll.set_pace(((F64(percent) / 100.0).atanh() * 10_000.0).to_int_clamped(0, 26_500))
       for _ in 0..10_000 {
         stroll.tick(pilot.Input {})

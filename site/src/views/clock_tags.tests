@@ -1,9 +1,9 @@
 import test_tabs { BrowserTab, css, wait }
 import ../helpers { hold, open_town, spot_on_map, text_of, walk_by_map }
-import ../picture/brush { East, North, lens_at, spot_near }
 import ../rules/eye { Eye, Pose, eye_at }
 import ../rules/outing { Outing }
 import ../rules/pilot { Input }
+import ../rules/vantages { East, North, lens_at, spot_near }
 import ../rules/vector { Vector }
 import ../rules/walker { Heading, Pace }
 
