@@ -1,9 +1,47 @@
-import test_tabs { BrowserTab, becomes_true, css }
+import test_tabs { BrowserTab, becomes_true, css, wait }
 import ../helpers { ask_to_erase, hold, open_town, save_logbook, text_of }
 import ../rules/effects { Effect }
 import ../rules/logbook { Find }
 
 with test_tabs
+
+test "the welcome gives way to a hint once she has caught something" {
+  tab = open_town()
+  expect tab.has_text(css("#hint"), "four meters a second")
+  tab.type("Pace", "5000")
+  wait(1s)
+  expect text_of(tab, "#hint p") == "Go faster than 55% of light speed."
+
+  // Doing as it says catches that effect, and brings up the next.
+  tab.type("Pace", "6400")
+  wait(3s)
+  expect text_of(tab, "#hint p") == "Head for a clock at 75% of light speed or more."
+}
+
+test "on a first sprint, the hint doesn't ask for a speed that she already has" {
+  tab = open_town()
+  tab.key_down("up")
+  wait(800ms)
+  expect text_of(tab, "#hint p, #speed") == "Go faster than 55% of light speed. | 44.6%"
+  wait(1200ms)
+  expect text_of(tab, "#hint p, #speed") == "That's it. Keep it up. | 83.3%"
+  wait(3200ms)
+  expect text_of(tab, "#hint p, #speed") == "That's it. Keep it up. | 99.0%"
+  wait(2s)
+  expect text_of(tab, "#hint p") == "Stop where you can see a near clock and a far one."
+}
+
+test "the hint comes back if its effect stops showing before its turn" {
+  tab = open_town(width: 1280, height: 800)
+  hold(tab, "up", 1200ms)
+  expect text_of(tab, "#hint p, #speed") == "That's it. Keep it up. | 61.6%"
+  tab.press("space")
+  wait(1s)
+  expect text_of(tab, "#hint p") == "Go faster than 55% of light speed."
+  wait(1s)
+  expect tab.count(css(".toast"), showing: "Blueshift") == 1
+  expect tab.count(css(".toast"), showing: "The crowded view") == 0
+}
 
 fn follow_hint(tab: BrowserTab, effect: Effect) {
   if effect.lookout() is not none {

@@ -6,6 +6,34 @@ with test_tabs
 
 const picture = css("#street")
 
+test "the first view has dark sky above and the road below" {
+  tab = open_town()
+  sky = tab.color_at(picture, 500.0, 5.0)
+  expect sky.b > 2 * sky.r and sky.b < 120
+  road = tab.color_at(picture, 490.0, 590.0)
+  expect 70 < road.r < 95 and 100 < road.b < 120
+}
+
+test "the road turns blue ahead of her and red behind" {
+  tab = open_town()
+  tab.type("Pace", "12000")
+  wait(3s)
+  ahead = tab.color_at(picture, 500.0, 380.0)
+  expect ahead.b > 150 and ahead.b > ahead.r + 50
+  tab.press("b")
+  wait(1s)
+  behind = tab.color_at(picture, 500.0, 450.0)
+  expect behind.r + behind.g + behind.b < 200 and behind.r > behind.b + 20
+}
+
+test "the town is still there after the window is resized behind a dialog" {
+  tab = open_town()
+  tab.press("l")
+  tab.resize(700, 500)
+  wait(600ms)
+  expect tab.color_at(picture, 350.0, 490.0).b > 90
+}
+
 // Most of a ring round a clock's middle is pale enamel, wherever its hands are.
 fn has_clock_at(tab: BrowserTab, x: F64, y: F64, radius: F64) -> Bool {
   ring = List.filled_by(6, i => Vector.toward(F64(i)) * (0.6 * radius))
