@@ -12,8 +12,9 @@ import ./rules/walker { Walker }
 pub const three_fifths = "6935"
 
 // Opens the page with few frames a second, since each is painted in software.
-pub fn open_town(width: Int = 1000, height: Int = 600) -> BrowserTab {
+pub fn open_town(width: Int = 1000, height: Int = 600, has_touch_screen: Bool = false) -> BrowserTab {
   tab = open_blank_tab()
+  if has_touch_screen { tab.add_touch_screen() }
   tab.resize(width, height)
   tab.set_frame_rate(5)
   tab.visit("/")

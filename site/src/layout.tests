@@ -6,7 +6,7 @@ with test_tabs
 
 // Phones either way up, with and without the browser's bars, and each side of where the styles
 // change.
-pub const windows = [
+pub const layout_windows = [
   (320, 568), (360, 700), (640, 300), (667, 330), (780, 360), (844, 300),
   (700, 560), (700, 561), (701, 560), (701, 561), (1000, 600),
 ]
@@ -18,61 +18,93 @@ pub fn holds(outer: BoundingBox, inner: BoundingBox) -> Bool {
     and inner.y + inner.height <= outer.y + outer.height
 }
 
-// The windows in which something overlaps, is cut off, or can't be pressed without scrolling.
-fn misfits(tab: BrowserTab) -> List<(Int, Int)> {
-  var found = List<(Int, Int)>()
-  for (width, height) in windows {
+// Whether everything that a selector finds is inside a box.
+pub fn are_within(tab: BrowserTab, outer: BoundingBox, selector: Str) -> Bool {
+  tab.bounding_boxes(css(selector)).all(box => holds(outer, box))
+}
+
+// Whether that's so, and no two of them overlap.
+fn are_apart_within(tab: BrowserTab, outer: BoundingBox, selector: Str) -> Bool {
+  boxes = tab.bounding_boxes(css(selector))
+  boxes.all(box => holds(outer, box) and boxes.count(other => other.overlaps(box)) == 1)
+}
+
+// Gives the tab each of the windows in turn, and returns those that `fits` turns down.
+pub fn misfits(
+  tab: BrowserTab,
+  windows: [(Int, Int)],
+  fits: fn(BoundingBox) -> Bool,
+) -> List<(Int, Int)> {
+  windows.filter(((width, height)) => {
     tab.resize(width, height)
+    not fits(BoundingBox { x: 0.0, y: 0.0, width: F64(width), height: F64(height) })
+  })
+}
+
+// The windows in which something overlaps, is cut off, or can't be pressed without scrolling.
+fn walking_misfits(tab: BrowserTab) -> List<(Int, Int)> {
+  misfits(tab, layout_windows, window => {
     wait(200ms)
-    window = BoundingBox { x: 0.0, y: 0.0, width: F64(width), height: F64(height) }
     (cards, dashboard) = (tab.bounding_box(css(".cards")), tab.bounding_box(css(".dashboard")))
-    boxes = tab.bounding_boxes(css("h1, header button, .cards, .map, .dashboard"))
-    fits = boxes.all(box => holds(window, box) and boxes.count(other => other.overlaps(box)) == 1)
-      and tab.bounding_boxes(css(".cards button, #errand, #hint")).all(box => holds(cards, box))
+    are_apart_within(tab, window, "h1, header button, .cards, .map, .dashboard")
+      and are_within(tab, cards, ".cards button, #errand, #hint")
       and not (tab.is_visible(css("#pin")) and tab.bounding_box(css("#pin")).overlaps(dashboard))
       and not tab.overflows_horizontally(css(".dashboard"))
-    if not fits { found.push((width, height)) }
-  }
+  })
+}
 
-  found
+// The windows in which the offer is cut off or has to be scrolled, or its parts overlap.
+fn offer_misfits(tab: BrowserTab) -> List<(Int, Int)> {
+  misfits(tab, layout_windows[..] + [(390, 664), (390, 780), (568, 320)], window => {
+    wait(400ms)
+    sheet = tab.bounding_box(css("dialog"))
+    holds(window, sheet) and are_apart_within(tab, sheet, "dialog :is(h2, p, dd, button)")
+  })
+}
+
+// The windows in which a pause's panels overlap, are cut off, or cover the middle of the view.
+fn paused_misfits(tab: BrowserTab) -> List<(Int, Int)> {
+  panels = "header button, .cards, .map, #chart, .timeline, .dashboard"
+  misfits(tab, layout_windows[..] + [(568, 320), (768, 1024), (999, 600), (1200, 701)], window => {
+    wait(200ms)
+    (wide, high) = (window.width, window.height)
+    middle = BoundingBox { x: 0.39 * wide, y: 0.4 * high, width: 0.22 * wide, height: 0.25 * high }
+    are_apart_within(tab, window, panels)
+      and not tab.bounding_boxes(css(panels)).any(box => box.overlaps(middle))
+      and are_within(tab, tab.bounding_box(css(".cards")), "#label, #errand")
+      and are_within(tab, tab.bounding_box(css(".timeline")), ".scrubber > *, .options > *")
+      and not tab.overflows_horizontally(css(".dashboard"))
+      and not (tab.is_visible(css("#chart")) and tab.overflows_horizontally(css("#chart")))
+  })
+}
+
+// Elsewhere, the poster's card may have to be scrolled to.
+test "a phone that opens the page, either way up, has room for all of the first cards" {
+  (width, height) = each((360, 700), (780, 360))
+  tab = open_town(width: width, height: height)
+  window = tab.bounding_box(css("#street"))
+  expect are_apart_within(tab, window, "h1, header button, .cards > *, .map, .dashboard")
 }
 
 test "in a window of any shape, at each stage of an errand, nothing overlaps or is cut off" {
   set_time_limit(240s)
   tab = open_town()
-  expect misfits(tab) == []
+  expect walking_misfits(tab) == []
   talk_to_florist(tab)
   tab.click("Not now")
-  expect misfits(tab) == []
+  expect walking_misfits(tab) == []
   tab.press("e")
   tab.click("Take the errand")
-  expect tab.count(css("#pin")) == 1 and misfits(tab) == []
+  expect tab.count(css("#pin")) == 1 and walking_misfits(tab) == []
   wait(11s)
-  expect tab.count(css(".late_by_watch")) == 1 and misfits(tab) == []
+  expect tab.count(css(".late_by_watch")) == 1 and walking_misfits(tab) == []
 
   // The cards are at their tallest with a poster in view as well.
   pick_on_map(tab, 0.0, 61.0)
   wait(4s)
   tab.press("b")
   wait(1s)
-  expect tab.count(css(".cards > *")) == 3 and misfits(tab) == []
-}
-
-// The windows in which the offer is cut off or has to be scrolled, or its parts overlap.
-fn offer_misfits(tab: BrowserTab) -> List<(Int, Int)> {
-  var found = List<(Int, Int)>()
-  for (width, height) in windows[..] + [(390, 664), (390, 780), (568, 320)] {
-    tab.resize(width, height)
-    wait(400ms)
-    window = BoundingBox { x: 0.0, y: 0.0, width: F64(width), height: F64(height) }
-    sheet = tab.bounding_box(css("dialog"))
-    boxes = tab.bounding_boxes(css("dialog :is(h2, p, dd, button)"))
-    fits = holds(window, sheet)
-      and boxes.all(box => holds(sheet, box) and boxes.count(other => other.overlaps(box)) == 1)
-    if not fits { found.push((width, height)) }
-  }
-
-  found
+  expect tab.count(css(".cards > *")) == 3 and walking_misfits(tab) == []
 }
 
 test "in a window of any shape, her best, the offer's buttons and a new best's card all fit" {
@@ -85,19 +117,14 @@ test "in a window of any shape, her best, the offer's buttons and a new best's c
   tab.press("p")
   expect tab.is_visible("A new best.") and paused_misfits(tab) == []
   tab.press("p")
-  expect tab.is_visible("A new best.") and misfits(tab) == []
+  expect tab.is_visible("A new best.") and walking_misfits(tab) == []
   come_back(tab)
   expect tab.count(css("#unbeatable")) == 1 and offer_misfits(tab) == []
 }
 
 test "on a phone, either way up, she can read her best and press each of the four buttons by touch" {
   set_time_limit(480s)
-  tab = test_tabs.open_blank_tab()
-  tab.add_touch_screen()
-  tab.resize(1000, 600)
-  tab.set_frame_rate(5)
-  tab.visit("/")
-  wait(400ms)
+  tab = open_town(has_touch_screen: true)
   talk_to_florist(tab)
   run_at(tab, "Take the errand", "19500")
   come_back(tab)
@@ -124,42 +151,7 @@ test "the welcome card fits in a window of any shape when it tells of an unreada
   tab = open_town()
   tab.store(:local, "logbook", "dragon")
   tab.reload()
-  expect tab.has_text(css("#hint"), "couldn't be read") and misfits(tab) == []
-}
-
-test "on a phone, either way up, nothing overlaps or is cut off" {
-  (width, height) = each((360, 700), (780, 360))
-  tab = open_town(width: width, height: height)
-  boxes = tab.bounding_boxes(css("h1, header button, .cards > *, .map, .dashboard"))
-  for i, box in boxes {
-    expect box.x >= 0.0 and box.x + box.width <= F64(width) and box.y + box.height <= F64(height)
-    expect not boxes[..i].any(other => other.overlaps(box))
-  }
-
-  expect not tab.overflows_horizontally(css(".dashboard"))
-}
-
-// The windows in which a pause's panels overlap, are cut off, or cover the middle of the view.
-fn paused_misfits(tab: BrowserTab) -> List<(Int, Int)> {
-  var found = List<(Int, Int)>()
-  for (width, height) in windows[..] + [(568, 320), (768, 1024), (999, 600), (1200, 701)] {
-    tab.resize(width, height)
-    wait(200ms)
-    (wide, high) = (F64(width), F64(height))
-    window = BoundingBox { x: 0.0, y: 0.0, width: wide, height: high }
-    middle = BoundingBox { x: 0.39 * wide, y: 0.4 * high, width: 0.22 * wide, height: 0.25 * high }
-    boxes = tab.bounding_boxes(css("header button, .cards, .map, #chart, .timeline, .dashboard"))
-    (cards, timeline) = (tab.bounding_box(css(".cards")), tab.bounding_box(css(".timeline")))
-    fits = boxes.all(box => holds(window, box) and boxes.count(other => other.overlaps(box)) == 1)
-      and not boxes.any(box => box.overlaps(middle))
-      and tab.bounding_boxes(css("#label, #errand")).all(box => holds(cards, box))
-      and tab.bounding_boxes(css(".scrubber > *, .options > *")).all(box => holds(timeline, box))
-      and not tab.overflows_horizontally(css(".dashboard"))
-      and not (tab.is_visible(css("#chart")) and tab.overflows_horizontally(css("#chart")))
-    if not fits { found.push((width, height)) }
-  }
-
-  found
+  expect tab.has_text(css("#hint"), "couldn't be read") and walking_misfits(tab) == []
 }
 
 test "in a window of any shape, a pause fits and leaves the middle clear, with its chart open too" {
@@ -178,12 +170,7 @@ test "in a window of any shape, a pause fits and leaves the middle clear, with i
 test "on a phone, the racing tower has its tag, and every control of a pause works by touch" {
   set_time_limit(120s)
   (width, height) = each((390, 780), (320, 568), (640, 300))
-  tab = test_tabs.open_blank_tab()
-  tab.add_touch_screen()
-  tab.resize(width, height)
-  tab.set_frame_rate(5)
-  tab.visit("/")
-  wait(400ms)
+  tab = open_town(width: width, height: height, has_touch_screen: true)
   tab.type("Pace", "13000")
   wait(3s)
   tab.tap("Pause")

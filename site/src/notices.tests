@@ -2,7 +2,7 @@
 import random
 import test_tabs { BoundingBox, BrowserTab, css, wait }
 import ./helpers { come_back, hold, open_town, pick_on_map, save_logbook, text_of, walk_by_map }
-import ./layout { holds, windows }
+import ./layout { holds, layout_windows, misfits }
 
 with test_tabs
 
@@ -78,21 +78,17 @@ test "where there's room for fewer notices, she's shown the latest" {
   }
 }
 
-// The windows, of those above and some drawn ones, in which a notice is in her way.
+// The windows, of those for the layouts and some drawn ones, in which a notice is in her way.
 fn notice_misfits(tab: BrowserTab, seed: Int) -> List<(Int, Int)> {
-  var rng = random.new(seed), found = List<(Int, Int)>()
+  var rng = random.new(seed)
   drawn = List.filled_by(12, _ => (560 + rng.below(800), 300 + rng.below(600)))
   upright = List.filled_by(4, _ => (320 + rng.below(240), 568 + rng.below(300)))
-  for (width, height) in windows[..] + [(560, 300)] + drawn + upright {
-    tab.resize(width, height)
-
+  misfits(tab, layout_windows[..] + [(560, 300)] + drawn + upright, _ => {
     // Her watch is slow, so if the logbook can be emptied, it gets a find after each wait.
     save_logbook(tab, [])
     wait(600ms)
-    if not are_notices_clear(tab) { found.push((width, height)) }
-  }
-
-  found
+    are_notices_clear(tab)
+  })
 }
 
 test "in a window of any shape, whatever she's doing, no notice is in her way" {

@@ -1,6 +1,6 @@
 import test_tabs { css, wait }
 import ../helpers { hold, open_town, text_of }
-import ../layout { holds }
+import ../layout { are_within }
 
 with test_tabs
 
@@ -23,6 +23,5 @@ test "the help lists the keys, and they do nothing while it's open" {
 test "the help opens at its top, though it's taller than the window" {
   tab = open_town()
   tab.press("?")
-  sheet = tab.bounding_box(css("dialog"))
-  expect tab.bounding_boxes(css("dialog h2, dialog button")).all(box => holds(sheet, box))
+  expect are_within(tab, tab.bounding_box(css("dialog")), "dialog h2, dialog button")
 }
