@@ -1,5 +1,5 @@
 import test_tabs { wait }
-import ./helpers { open_town, seconds_on, text_of, three_fifths }
+import ./helpers { open_town, seconds_on, sixty_on_the_slider, text_of }
 
 with test_tabs
 
@@ -14,7 +14,7 @@ test "while she stands, her watch keeps town time" {
 
 test "at 60% of light speed, four seconds on her watch are five in town" {
   tab = open_town()
-  tab.type("Pace", three_fifths)
+  tab.type("Pace", sixty_on_the_slider)
   wait(2s)
   expect text_of(tab, "#speed, #gamma") == "60.0% | 1.25× your watch"
   (watch, town) = (seconds_on(text_of(tab, "#watch")), seconds_on(text_of(tab, "#town-time")))
@@ -43,7 +43,7 @@ test "the tower's tag is 22.8 seconds behind town time, and races once she walks
   expect behind.is_near(22.84, 0.1)
   expect text_of(tab, "{tag} small") == "light 22.8 s old"
 
-  tab.type("Pace", three_fifths)
+  tab.type("Pace", sixty_on_the_slider)
   wait(2s)
   expect text_of(tab, "{tag} small") == "ticking at 1.99×"
   before = seconds_on(text_of(tab, "{tag} b"))

@@ -8,8 +8,9 @@ import ./rules/logbook { Entry, Find, Logbook }
 import ./rules/posters { Poster }
 import ./rules/walker { Walker }
 
-// A hair over 60% of light speed, where the Lorentz factor is 1.25 and the Doppler factor is 2.
-pub const three_fifths = "6935"
+// The slider's place for 60% of light speed, where the Lorentz factor is 1.25 and the Doppler factor
+// is 2. It's a hair over walker.tests' `three_fifths`, which the speedometer rounds down to 59.9%.
+pub const sixty_on_the_slider = "6935"
 
 // Opens the page with few frames a second, since each is painted in software.
 pub fn open_town(width: Int = 1000, height: Int = 600, has_touch_screen: Bool = false) -> BrowserTab {
@@ -82,6 +83,14 @@ pub fn run_at(tab: BrowserTab, button: Str, pace: Str) {
 
 pub fn wait_for_the_end(tab: BrowserTab) {
   expect test_tabs.becomes_true(12s, () => tab.count(css("#errand .under_way")) == 0)
+}
+
+// The moonflower's demonstration is over, and took the times in `promise`, which the offer gave.
+pub fn expect_shown_as_promised(tab: BrowserTab, promise: Str) {
+  expect text_of(tab, "#errand [role=status].arrived") == "That's the way. Now try it yourself."
+  times = tab.texts(css("#errand b"))
+  (watch, town) = (times[0].replace(" of 11", ""), times[1].replace(" of 32", ""))
+  expect promise.ends_with("takes {watch} on your watch, and {town} in town.")
 }
 
 // A new visit, as far as her arrival with the moonflower.

@@ -1,5 +1,5 @@
 import test_tabs { css, wait }
-import ./helpers { degrees_on_map, hold, open_town, text_of, three_fifths }
+import ./helpers { degrees_on_map, hold, open_town, sixty_on_the_slider, text_of }
 
 with test_tabs
 
@@ -19,7 +19,7 @@ test "the up arrow speeds her up, she keeps that speed, and Space stops her" {
 
 test "Space stops her even after a button has been clicked, and doesn't press that button" {
   tab = open_town()
-  tab.type("Pace", three_fifths)
+  tab.type("Pace", sixty_on_the_slider)
   tab.click("Look back")
   wait(1s)
   tab.press("space")

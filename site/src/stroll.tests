@@ -1,7 +1,7 @@
 import test_tabs { BrowserTab, becomes_true, css, wait }
 import ./helpers {
-  ask_to_erase, hold, is_flower_ahead, open_town, pick_on_map, save_logbook, spot_on_map,
-  talk_to_florist, text_of,
+  ask_to_erase, come_back, expect_shown_as_promised, hold, is_flower_ahead, open_town, pick_on_map,
+  run_at, save_logbook, spot_on_map, talk_to_florist, text_of,
 }
 
 with test_tabs
@@ -96,10 +96,7 @@ test "a demonstration goes on if she cancels an erase, and takes the times that 
   ask_to_erase(tab, "Cancel")
   tab.click("Close the logbook")
   wait(5s)
-  expect text_of(tab, "#errand .arrived") == "That's the way. Now try it yourself."
-  times = tab.texts(css("#errand b"))
-  (watch, town) = (times[0].replace(" of 11", ""), times[1].replace(" of 32", ""))
-  expect promise.ends_with("takes {watch} on your watch, and {town} in town.")
+  expect_shown_as_promised(tab, promise)
 }
 
 test "an erase that's refused, or is another tab's, leaves her walk and her wait as they were" {
@@ -128,20 +125,9 @@ test "an erase that's refused, or is another tab's, leaves her walk and her wait
   expect text_of(tab, "#finds") != finds
 }
 
-// The guide points her up the street, she sprints, and it brings her to rest before the flower.
-fn run_moonflower(tab: BrowserTab) {
-  tab.click("Take the errand")
-  pick_on_map(tab, 0.0, 159.0)
-  wait(2s)
-  tab.type("Pace", "26500")
-  expect becomes_true(10s, () => spot_on_map(tab).1 > 132.0)
-  pick_on_map(tab, 0.0, 159.0)
-  expect becomes_true(5s, () => tab.count(css("#errand .arrived")) == 1)
-  expect becomes_true(5s, () => text_of(tab, "#speed") == "0.0%")
-}
-
-// Whether the flower is up, at first and after each change, in the next twelve seconds.
+// Whether the flower is up once she's at rest, and after each change in the next twelve seconds.
 fn flower_changes(tab: BrowserTab) -> List<Bool> {
+  expect becomes_true(5s, () => text_of(tab, "#speed") == "0.0%")
   var changes: List<Bool> = [is_flower_ahead(tab)]
   for _ in 0..12 {
     wait(1s)
@@ -152,25 +138,17 @@ fn flower_changes(tab: BrowserTab) -> List<Bool> {
   changes
 }
 
-fn return_to_florist(tab: BrowserTab) {
-  tab.press("l")
-  tab.click("Sights 1/4")
-  tab.click("Walk me to the florist")
-  wait(19s)
-  tab.press("e")
-}
-
 test "the moonflower grows each time that she earns it, and still stands after a demonstration" {
   set_time_limit(360s)
   news = css(".toast", showing: "A new sight")
   tab = open_town()
   talk_to_florist(tab)
-  run_moonflower(tab)
+  run_at(tab, "Take the errand", "26500")
   expect tab.count(news) == 1 and flower_changes(tab) == [false, true]
-  return_to_florist(tab)
-  run_moonflower(tab)
+  come_back(tab)
+  run_at(tab, "Take the errand", "26500")
   expect tab.count(news) == 0 and flower_changes(tab) == [true, false, true]
-  return_to_florist(tab)
+  come_back(tab)
   tab.click("Show me the route")
   wait(9s)
   expect text_of(tab, "#errand .arrived") == "That's the way. Now try it yourself."
@@ -188,7 +166,7 @@ test "a sight from an earlier visit stands until the light of its new beginning 
   save_logbook(tab, [:sight(:moonflower)])
   tab.reload()
   talk_to_florist(tab)
-  run_moonflower(tab)
+  run_at(tab, "Take the errand", "26500")
   expect tab.count(css(".toast"), showing: "A new sight") == 0
   expect flower_changes(tab) == [true, false, true]
 }

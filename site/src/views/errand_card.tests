@@ -1,8 +1,8 @@
 import test_tabs { css, role, wait }
 import ../helpers {
-  blooms_shown, colors_near, come_back, degrees_on_map, first_run, hold, is_red, is_spray,
-  open_town, pick_on_map, run_at, save_logbook, spot_on_map, talk_to_florist, text_of,
-  wait_for_the_end, walk_by_map,
+  blooms_shown, colors_near, come_back, degrees_on_map, expect_shown_as_promised, first_run, hold,
+  is_red, is_spray, open_town, pick_on_map, run_at, save_logbook, spot_on_map, talk_to_florist,
+  text_of, wait_for_the_end, walk_by_map,
 }
 import ../rules/errands { Errand }
 import ../rules/guide { Guide }
@@ -213,10 +213,7 @@ test "the route that she's shown takes the times that the offer gave" {
   promise = text_of(tab, "#checked")
   tab.click("Show me the route")
   wait(8s)
-  expect text_of(tab, status) == "That's the way. Now try it yourself."
-  times = tab.texts(css("#errand b"))
-  (watch, town) = (times[0].replace(" of 11", ""), times[1].replace(" of 32", ""))
-  expect promise.ends_with("takes {watch} on your watch, and {town} in town.")
+  expect_shown_as_promised(tab, promise)
 
   // Watching doesn't earn the sight.
   tab.press("l")

@@ -1,5 +1,7 @@
 import test_tabs { BrowserTab, css, in_row, role, wait }
-import ../helpers { open_town, open_with_full_logbook, spot_on_map, text_of }
+import ../helpers {
+  ask_to_erase, first_run, open_town, open_with_full_logbook, spot_on_map, text_of,
+}
 
 with test_tabs
 
@@ -97,7 +99,7 @@ test "erasing an empty logbook starts the visit over" {
   tab.type("Pace", "1000")
   wait(3s)
   expect text_of(tab, "#finds") == "0/22" and spot_on_map(tab).1 > 25.0
-  helpers.ask_to_erase(tab, "Erase")
+  ask_to_erase(tab, "Erase")
   expect text_of(tab, "#watch, #speed") == "6:00:00.0 | 0.0%" and spot_on_map(tab) == (0.0, 24.0)
 }
 
@@ -112,6 +114,17 @@ test "a hint's button walks her to where it can be followed" {
     12s,
     () => tab.count(css(".toast"), showing: "The wave of lanterns") == 1,
   )
+}
+
+test "the page of a sight that she has earned still walks her to its giver" {
+  set_time_limit(120s)
+  tab = first_run()
+  tab.press("l")
+  tab.click("Sights 1/4")
+  tab.click("Walk me to the florist")
+  wait(19s)
+  tab.press("e")
+  expect tab.is_visible("Take the errand")
 }
 
 test "the button for the clocks that disagree works before she has taken a step" {

@@ -1,7 +1,8 @@
 import test_tabs { BrowserTab, css, wait }
 import ../helpers {
-  ask_to_erase, dashboard_of, hold, is_flower_ahead, open_town, pick_on_map, pixels, press_times,
-  sprint_and_pause, talk_to_florist, text_of,
+  ask_to_erase, come_back, dashboard_of, expect_shown_as_promised, first_run, hold, is_flower_ahead,
+  open_town, pick_on_map, pixels, press_times, run_at, save_logbook, seconds_on, sprint_and_pause,
+  talk_to_florist, text_of,
 }
 
 with test_tabs
@@ -188,10 +189,7 @@ test "a demonstration that she has studied goes on, and takes the times that the
   wait(200ms)
   expect text_of(tab, tower_tag).contains("ticking at")
   wait(5s)
-  expect text_of(tab, "#errand .arrived") == "That's the way. Now try it yourself."
-  times = tab.texts(css("#errand b"))
-  (watch, town) = (times[0].replace(" of 11", ""), times[1].replace(" of 32", ""))
-  expect promise.ends_with("takes {watch} on your watch, and {town} in town.")
+  expect_shown_as_promised(tab, promise)
 }
 
 test "a mark goes to the moment in its logbook entry, and a replay catches nothing" {
@@ -224,7 +222,7 @@ test "only this walk's finds have marks, until they're over 120 seconds old or s
   set_time_limit(480s)
   tab = open_town(width: 400, height: 700)
   for is_erased in [true, false] {
-    helpers.save_logbook(tab, [:effect(:old_light), :poster(:welcome)])
+    save_logbook(tab, [:effect(:old_light), :poster(:welcome)])
     hold(tab, "up", 600ms)
     tab.press("space")
     if not is_erased { wait(120s) }
@@ -275,10 +273,10 @@ test "a replay has the errand's card, the pin and the sight as they were" {
 
 test "a replay has each run's own deadline, and a new best only from when she set it" {
   set_time_limit(240s)
-  tab = helpers.first_run()
-  helpers.come_back(tab)
-  set_off = (helpers.seconds_on(text_of(tab, "#watch")) * 250.0).round().to_int_clamped(0, 30_000)
-  helpers.run_at(tab, "Beat it: 9 s", "21000")
+  tab = first_run()
+  come_back(tab)
+  set_off = (seconds_on(text_of(tab, "#watch")) * 250.0).round().to_int_clamped(0, 30_000)
+  run_at(tab, "Beat it: 9 s", "21000")
   tab.press("p")
   card = "#errand strong, #errand .watch b"
   expect text_of(tab, card) == "A new best. | 8.4 s of 9"
