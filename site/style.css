@@ -1,4 +1,6 @@
 @import "stet/look";
+@import "./layouts.css";
+@import "./notices.css";
 
 @palette { color: #f2b84b; gray: neutral }
 
@@ -10,7 +12,6 @@
   --dim: #c3bcdc;
   --watch: #ffd27a;
   --town: #9fdcff;
-  --edge: 1rem;
 }
 
 html, body { height: 100%; overflow: hidden; background: var(--night) }
@@ -55,7 +56,6 @@ h1 { margin: 0 auto 0 0; font-size: 1.35rem; text-shadow: 0 1px 8px var(--night)
 .caption { color: var(--dim); font-size: 0.7rem; letter-spacing: 0.08em; text-transform: uppercase }
 
 .cards { grid-area: cards; display: grid; gap: 0.5rem; max-height: 100% }
-.cards:has(#unsaved) { overflow-y: auto; border-radius: 14px }
 
 .panel { display: grid; gap: 0.45rem; padding: 0.7rem 0.9rem; font-size: 0.9rem; line-height: 1.35 }
 .panel p { margin: 0 }
@@ -67,34 +67,7 @@ button:not(.primary, .danger, .ghost, .glass, [role=tab]) { background: rgb(255 
 button:not(.primary, .danger, .ghost, .glass, [role=tab]):is(:hover, [aria-pressed=true]) { background: rgb(255 255 255 / 0.28) }
 kbd:not(.shortcut) { border-color: rgb(255 255 255 / 0.4); background: rgb(255 255 255 / 0.1); color: var(--cream); font-size: 0.9em }
 
-/* News of finds floats above the panels, so it's held to the room that they leave. */
-.cards { anchor-name: --cards }
-#unsaved { anchor-name: --unsaved }
-.map { anchor-name: --map }
-.dashboard { anchor-name: --dashboard }
-
-.toasts {
-  --above-dashboard: calc(anchor(--dashboard top) + 0.75rem);
-  --toasts-inset: anchor(--map bottom) var(--edge) var(--above-dashboard) auto;
-  container: news / size;
-  height: auto;
-  align-content: end;
-  overflow-y: clip;
-  pointer-events: none;
-}
-
-.toast { background: #1c1a3c; color: var(--cream); pointer-events: auto }
-
-/* The latest comes first. Each takes two lines, or up to six where it's narrow. */
-@container news (height < 12rem) { .toast:nth-child(n + 3) { display: none } }
-@container news (height < 8rem) { .toast:nth-child(n + 2) { display: none } }
-@container news (height < 4rem) or ((height < 7.5rem) and (width < 17rem)) { .toast { display: none } }
-
-/* News of a find can wait in the logbook, and shouldn't cover the buttons of a dialog or a pause. */
-.hushed .toast[data-kind=success] { display: none }
-
-@media (max-width: 700px), (max-height: 560px) {
-  :root { --edge: 0.5rem }
+@container small (width) {
   h1 { font-size: 1.05rem; white-space: nowrap }
   .panels { gap: 0.35rem }
 
@@ -102,11 +75,6 @@ kbd:not(.shortcut) { border-color: rgb(255 255 255 / 0.4); background: rgb(255 2
   .cards { gap: 0.35rem; overflow-y: auto; border-radius: var(--radius) }
   .cards > button { outline-offset: -4px; outline-color: var(--night) }
   .panel { gap: 0.3rem; padding: 0.5rem 0.65rem; font-size: 0.8rem }
-
-  /* There's only room for the latest news, and the cards may reach lower than the map. */
-  .toasts { --toasts-inset: max(anchor(--cards bottom), anchor(--map bottom)) var(--edge) var(--above-dashboard) auto }
-  .toast { padding-block: 0.3rem; font-size: 0.8rem }
-  .toast:nth-child(n + 2) { display: none }
 
   /* The word is still there for a screen reader. */
   .word { position: absolute; clip-path: inset(50%) }
@@ -116,26 +84,11 @@ kbd:not(.shortcut) { border-color: rgb(255 255 255 / 0.4); background: rgb(255 2
 @media (max-width: 380px) { h1 { font-size: 0.85rem; line-height: 1.1; white-space: normal } }
 
 /* On a phone that's held sideways, the cards take the whole height above the dashboard. */
-@media (max-height: 560px) and (min-width: 560px) {
+@container sideways (width) {
   .panels { grid-template-areas: "cards bar" "cards map" "dashboard dashboard" }
 
-  /* The title and the news keep clear of the middle, where the tower's tag and the pin are. */
+  /* The title keeps clear of the middle, where the tower's tag and the pin are. */
   h1 { overflow: hidden; clip-path: inset(50%) }
-
-  /* Notices go between the cards and the map, since there's no room under either. */
-  .toasts, #unsaved {
-    --beside-cards: max(anchor(--cards right) + 0.35rem, 50% + 2rem, anchor(--map left) - 21rem);
-    --beside-map: calc(anchor(--map left) + 0.35rem);
-  }
-
-  @supports (anchor-name: --map) {
-    #unsaved { position: absolute; inset: anchor(--map top) var(--beside-map) auto var(--beside-cards) }
-  }
-
-  .toasts {
-    --toasts-inset: anchor(--unsaved bottom, anchor(--map top)) var(--beside-map) var(--above-dashboard) var(--beside-cards);
-    width: auto;
-  }
 }
 
 /* A pause adds the chart under the cards, and the timeline over the dashboard. */
@@ -158,7 +111,7 @@ kbd:not(.shortcut) { border-color: rgb(255 255 255 / 0.4); background: rgb(255 2
 }
 
 /* On a phone the panels keep out of the middle, and the chart opens in place of the cards. */
-@media (max-width: 700px), (max-height: 560px) {
+@container small (width) {
   .paused .panels {
     grid-template:
       "bar bar" auto
@@ -173,11 +126,11 @@ kbd:not(.shortcut) { border-color: rgb(255 255 255 / 0.4); background: rgb(255 2
   .panels:has(.fold[aria-expanded=true]) .cards > :not(#label) { display: none }
 }
 
-@media (max-width: 559px), (max-width: 700px) and (min-height: 561px) {
+@container upright (width) {
   .panels:has(.fold[aria-expanded=true]) .map { display: none }
 }
 
-@media (max-height: 560px) and (min-width: 560px) {
+@container sideways (width) {
   .paused .panels {
     grid-template:
       "cards bar bar bar" auto
@@ -186,6 +139,5 @@ kbd:not(.shortcut) { border-color: rgb(255 255 255 / 0.4); background: rgb(255 2
   }
 
   .paused .controls { display: contents }
-  .paused #unsaved { display: none }
   .panels:has(.fold[aria-expanded=false]) .cards { grid-row-end: chart; max-height: 100% }
 }

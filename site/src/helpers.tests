@@ -8,12 +8,17 @@ import ./rules/logbook { Entry, Find, Logbook }
 import ./rules/posters { Poster }
 import ./rules/walker { Walker }
 
-// The slider's place for 60% of light speed, where the Lorentz factor is 1.25 and the Doppler factor
-// is 2. It's a hair over walker.tests' `three_fifths`, which the speedometer rounds down to 59.9%.
+// The slider's place for 60% of light speed, where the Lorentz factor is 1.25 and the Doppler
+// factor is 2. It's a hair over walker.tests' `three_fifths`, which the speedometer rounds down to
+// 59.9%.
 pub const sixty_on_the_slider = "6935"
 
 // Opens the page with few frames a second, since each is painted in software.
-pub fn open_town(width: Int = 1000, height: Int = 600, has_touch_screen: Bool = false) -> BrowserTab {
+pub fn open_town(
+  width: Int = 1000,
+  height: Int = 600,
+  has_touch_screen: Bool = false,
+) -> BrowserTab {
   tab = open_blank_tab()
   if has_touch_screen { tab.add_touch_screen() }
   tab.resize(width, height)

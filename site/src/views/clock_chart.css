@@ -21,13 +21,13 @@ li.watch::before { border-top-style: dashed }
 li b { margin-left: auto; color: inherit }
 p { color: var(--dim); font-size: 0.9em }
 
-@media (max-width: 700px), (max-height: 560px) {
+@container small (width) {
   #chart { align-self: start; max-height: 100%; overflow-y: auto; font-size: 0.72rem; line-height: 1.25 }
   svg { height: clamp(2.75rem, 100dvh - 16rem, 10rem) }
 }
 
 /* On a phone that's upright, the readings go beside the lines. */
-@media (max-width: 559px), (max-width: 700px) and (min-height: 561px) {
+@container upright (width) {
   #chart { grid-template-columns: minmax(0, 1fr) auto; column-gap: 0.6rem; line-height: 1.15 }
   svg { height: clamp(4.5rem, 40dvh - 9rem, 10rem) }
   ul { align-self: center }

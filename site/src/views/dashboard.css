@@ -33,7 +33,7 @@
 }
 
 /* On a phone that's held sideways, it's one low row. */
-@media (max-height: 560px) and (min-width: 560px) {
+@container sideways (width) {
   .dashboard { grid-template-columns: 7.5rem 1fr 7.5rem; column-gap: 0.5rem; padding: 0.25rem 0.8rem }
   .time { line-height: 1.15 }
   .time b { font-size: 1.15rem }
@@ -52,7 +52,7 @@
 }
 
 /* Held sideways, it then stands beside the map. */
-@media (max-height: 560px) and (min-width: 560px) {
+@container sideways (width) {
   .dashboard.held { grid-template-columns: 5.75rem; row-gap: 0.4rem; text-align: right }
   .held .speed p { text-align: right }
 }

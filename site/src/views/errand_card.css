@@ -31,4 +31,4 @@ button.primary kbd {
 @media (hover: none) { kbd { display: none } }
 
 /* On a phone, a pause has no room for buttons that she can't use. */
-@media (max-width: 700px), (max-height: 560px) { footer:has(:disabled) { display: none } }
+@container small (width) { footer:has(:disabled) { display: none } }

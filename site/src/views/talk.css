@@ -29,7 +29,7 @@ footer { display: flex; flex-wrap: wrap; justify-content: end; gap: 0.5rem; marg
   footer { margin-top: 0.5rem }
 }
 
-@media (max-height: 560px) and (min-width: 560px) {
+@container sideways (width) {
   .talk { width: min(44rem, 100vw - 1.5rem); max-height: calc(100dvh - 0.5rem); padding-block: 0.5rem }
   .talk > .caption { float: right; line-height: 1.5rem }
   dd b { display: inline }

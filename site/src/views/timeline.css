@@ -43,7 +43,7 @@
 .fold { display: none }
 .options .fold[aria-expanded=true] { background: rgb(255 255 255 / 0.28) }
 
-@media (max-width: 700px), (max-height: 560px) {
+@container small (width) {
   .timeline { width: 100%; row-gap: 0.25rem; padding: 0.3rem 0.4rem }
   .fold { display: inline-flex }
   .marks { scrollbar-width: none }

@@ -48,7 +48,7 @@ text { dominant-baseline: central }
 .map-sheet button { justify-self: end }
 .map-sheet .key { grid-template-columns: auto; align-self: end; gap: 0.3rem; font-size: 0.8rem }
 
-@media (max-width: 700px), (max-height: 560px) {
+@container small (width) {
   .map { padding: 0.25rem }
   #map { width: min(5.4rem, 26vh) }
   .map :is(text, .key, figcaption) { display: none }
