@@ -1,7 +1,39 @@
-import test_tabs { wait }
-import ./helpers { open_town, seconds_on, sixty_on_the_slider, text_of }
+import test_tabs { css, wait }
+import ./helpers {
+  blooms_shown, hold, open_town, seconds_on, sixty_on_the_slider, spot_on_map, text_of,
+}
 
 with test_tabs
+
+test "the first walk in README.md goes as it says" {
+  set_time_limit(240s)
+  tab = open_town(width: 1280, height: 720)
+  expect text_of(tab, "[data-clock='Gate Tower'] small, #poster p")
+    == "light 22.8 s old | Too red to see. Walk toward it faster."
+
+  hold(tab, "up", 1s)
+  expect text_of(tab, "#finds, #poster p, #speed") == "2/22 | “WELCOME, WALKER!” | 53.7%"
+
+  wait(9s)
+  expect not tab.is_visible("Talk to the florist")
+  wait(2s)
+  expect tab.is_visible("Talk to the florist")
+  tab.press("e")
+  expect text_of(tab, "dialog dd")
+    == "11 s until the bud opens in your hand | 32 s until the gardener goes home"
+
+  tab.click("Take the errand")
+  hold(tab, "up", 7s)
+  expect text_of(tab, "#errand p, #errand b")
+    == "It's planted just in time. Watch it grow! | 5.5 s of 11 | 26.0 s of 32"
+  wait(15s)
+  expect blooms_shown(tab, css("#street"), spot_on_map(tab).1) == 5
+
+  tab.press("l")
+  tab.click("Sights 1/4")
+  expect tab.texts(css("article p"))[0]
+    .starts_with("You had 32 seconds of town time, and only 11 of your own.")
+}
 
 test "while she stands, her watch keeps town time" {
   tab = open_town()
